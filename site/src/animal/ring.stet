@@ -1,0 +1,108 @@
+// The ring of nerve cells that runs round the skirt. Its spots are numbered clockwise from the
+// head, as seen from above.
+import ./cell { Cell }
+
+pub const size = 120
+
+pub type Spot = Int where 0 <= it < size
+
+pub const head: Spot = 0
+pub const tail: Spot = size / 2
+
+pub fn clockwise_of(spot: Spot) -> Spot {
+  if spot == size - 1 { 0 } else { spot + 1 }
+}
+
+pub fn counterclockwise_of(spot: Spot) -> Spot {
+  if spot == 0 { size - 1 } else { spot - 1 }
+}
+
+// How many steps apart two spots are, by the shorter way round.
+pub fn distance(a: Spot, b: Spot) -> Int {
+  claim 0 <= result <= size / 2
+  claim (a + result) % size == b or (b + result) % size == a
+
+  min((a - b).abs(), size - (a - b).abs())
+}
+
+pub type Ring { pub readonly cells: List<Cell> }
+  claim @cells.size == size
+
+pub fn Ring.new() -> Ring { Ring { cells: List.filled(size, Cell.ready) } }
+
+pub fn Ring.is_firing(self, spot: Spot) -> Bool { @cells[spot] == :firing }
+pub fn Ring.is_ready(self, spot: Spot) -> Bool { @cells[spot] == :ready }
+
+pub fn Ring.has_firing_neighbor(self, spot: Spot) -> Bool {
+  @is_firing(clockwise_of(spot)) or @is_firing(counterclockwise_of(spot))
+}
+
+// Moves every pulse on by one cell.
+pub fn Ring.tick(edit self) {
+  claim every spot in 0..size {
+    @cells[spot] == (old self).cells[spot].next((old self).has_firing_neighbor(spot))
+  }
+
+  // No pulse comes from nowhere.
+  claim if not (old @cells).has(:firing) { not @cells.has(:firing) }
+
+  // A pulse that has nothing to meet goes on circling.
+  claim every front in 0..size {
+    if has_lone_pulse(old self, front) { has_lone_pulse(self, clockwise_of(front)) }
+  }
+
+  @cells = List.filled_by(size, spot => @cells[spot].next(@has_firing_neighbor(spot)))
+}
+
+// Fires the cells within `reach` of `center`, apart from those that are resting.
+pub fn Ring.excite(edit self, center: Spot, reach: Int = 0) {
+  claim every spot, before in old @cells {
+    @cells[spot]
+      == if before == :ready and distance(spot, center) <= reach { :firing } else { before }
+  }
+
+  @cells = List.filled_by(size, spot => {
+    if @is_ready(spot) and distance(spot, center) <= reach { Cell.firing } else { @cells[spot] }
+  })
+}
+
+pub data Pulses { clockwise: Int = 0, counterclockwise: Int = 0 }
+
+// A pulse is a firing cell that has a ready one ahead of it.
+pub fn Ring.pulses(self) -> Pulses {
+  var pulses = Pulses {}
+  for spot in 0..size {
+    if not @is_firing(spot) { continue }
+    if @is_ready(clockwise_of(spot)) { pulses.clockwise += 1 }
+    if @is_ready(counterclockwise_of(spot)) { pulses.counterclockwise += 1 }
+  }
+
+  pulses
+}
+
+// The spots where two pulses will meet and cancel at the next tick. They have either one ready cell
+// left between them, or two.
+pub fn Ring.collisions(self) -> List<Spot> {
+  var spots = List<Spot>()
+  for spot in 0..size {
+    if not (@is_ready(spot) and @is_firing(counterclockwise_of(spot))) { continue }
+    ahead = clockwise_of(spot)
+    if @is_firing(ahead) or (@is_ready(ahead) and @is_firing(clockwise_of(ahead))) {
+      spots.push(spot)
+    }
+  }
+
+  spots
+}
+
+// The ring holds just one clockwise pulse, at `front`, with its wake of resting cells behind it.
+spec fn has_lone_pulse(ring: Ring, front: Spot) -> Bool {
+  every spot in 0..size {
+    behind = if spot <= front { front - spot } else { front - spot + size }
+    match ring.cells[spot] {
+      :firing => behind == 0
+      :resting(left) => behind == cell.rest_ticks + 1 - left
+      :ready => behind > cell.rest_ticks
+    }
+  }
+}
