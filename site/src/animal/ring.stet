@@ -68,16 +68,27 @@ pub fn Ring.excite(edit self, center: Spot, reach: Int = 0) {
 
 pub data Pulses { clockwise: Int = 0, counterclockwise: Int = 0 }
 
-// A pulse is a firing cell that has a ready one ahead of it.
+// Pulses cancel in pairs, so this many will be left to circle. It's negative for counterclockwise.
+pub fn Pulses.surplus(self) -> Int { @clockwise - @counterclockwise }
+
+// The pulses that leave this spot if it fires, which is one toward each ready neighbor.
+pub fn Ring.pulses_from(self, spot: Spot) -> Pulses {
+  Pulses {
+    clockwise: if @is_ready(clockwise_of(spot)) { 1 } else { 0 },
+    counterclockwise: if @is_ready(counterclockwise_of(spot)) { 1 } else { 0 },
+  }
+}
+
 pub fn Ring.pulses(self) -> Pulses {
-  var pulses = Pulses {}
+  var total = Pulses {}
   for spot in 0..size {
     if not @is_firing(spot) { continue }
-    if @is_ready(clockwise_of(spot)) { pulses.clockwise += 1 }
-    if @is_ready(counterclockwise_of(spot)) { pulses.counterclockwise += 1 }
+    leaving = @pulses_from(spot)
+    total.clockwise += leaving.clockwise
+    total.counterclockwise += leaving.counterclockwise
   }
 
-  pulses
+  total
 }
 
 // The spots where two pulses will meet and cancel at the next tick. They have either one ready cell

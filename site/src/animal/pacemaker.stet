@@ -1,0 +1,44 @@
+// The cell at the head fires on a steady beat. Each beat sends a pulse down both sides, and the two
+// cancel at the tail.
+import ./ring { Ring, head }
+
+pub const ticks_per_second = 30
+pub const beat_ticks = 24
+
+// How long the head lets pulses circle before it puts a stop to them.
+pub const patience_ticks = 3 * 60 * ticks_per_second
+
+pub type Pacemaker {
+  until_beat: Int = 0,
+  // How long there have been more pulses going one way than the other.
+  pub readonly circling_ticks: Int = 0,
+  pub readonly is_calming: Bool = false,
+}
+
+pub fn Pacemaker.new() -> Pacemaker { Pacemaker {} }
+
+// Has the head stop the circling pulses, without waiting for its patience to run out.
+pub fn Pacemaker.calm(edit self) { @is_calming = true }
+
+// Returns whether the head tries to fire on this tick. It holds its beat while pulses circle.
+pub fn Pacemaker.tick(edit self, nerves: Ring) -> Bool {
+  surplus = nerves.pulses().surplus()
+  if surplus != 0 {
+    @circling_ticks += 1
+    @until_beat = beat_ticks
+    if @circling_ticks >= patience_ticks { @calm() }
+    return @is_calming and nerves.pulses_from(head).surplus() * surplus < 0
+  }
+
+  @circling_ticks = 0
+  @until_beat -= 1
+  if @until_beat > 0 { return false }
+  @until_beat = beat_ticks
+
+  // The count can be even for a moment when one pulse is about to die against a resting cell, so
+  // calming is only over once it has stayed even for a whole beat.
+  @is_calming = false
+
+  // A beat that could only go one way would start a pulse circling.
+  nerves.pulses_from(head).surplus() == 0
+}

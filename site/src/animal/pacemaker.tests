@@ -1,0 +1,59 @@
+import ./ring { Pulses }
+
+// Runs the ring with its pacemaker, and returns the ticks on which the head tried to fire.
+fn run(edit pacemaker: Pacemaker, edit nerves: Ring, ticks: Int) -> List<Int> {
+  var beats = List<Int>()
+  for tick in 0..ticks {
+    nerves.tick()
+    if pacemaker.tick(nerves) {
+      nerves.excite(head)
+      beats.push(tick)
+    }
+  }
+
+  beats
+}
+
+// A ring with one pulse to spare, which is counterclockwise for spot 20 and clockwise for 100.
+fn circling_from(spot: ring.Spot) -> Ring {
+  var nerves = Ring()
+  nerves.excite(head)
+  for _ in 0..30 { nerves.tick() }
+  nerves.excite(spot)
+  nerves
+}
+
+test "left alone, the head beats every 24 ticks" {
+  var pacemaker = Pacemaker(), nerves = Ring()
+  expect run(edit pacemaker, edit nerves, 100) == [0, 24, 48, 72, 96]
+  expect nerves.pulses() == Pulses { clockwise: 3, counterclockwise: 3 }
+}
+
+test "a pulse circles for three minutes, and then the head stops it and beats again" {
+  var pacemaker = Pacemaker(), nerves = circling_from(each(20, 100))
+  expect run(edit pacemaker, edit nerves, 179 * 30).is_empty()
+  expect nerves.pulses().surplus().abs() == 1
+  _ = run(edit pacemaker, edit nerves, 10 * 30)
+  expect nerves.pulses().surplus() == 0
+  expect run(edit pacemaker, edit nerves, 240).size == 10
+}
+
+fn calms_after(touches: [(ring.Spot, u8)]) -> Bool {
+  var pacemaker = Pacemaker(), nerves = Ring()
+  for (spot, pause) in touches {
+    _ = run(edit pacemaker, edit nerves, pause % 16)
+    nerves.excite(spot, reach: 3)
+  }
+
+  pacemaker.calm()
+  _ = run(edit pacemaker, edit nerves, 5 * ring.size)
+  nerves.pulses().surplus() == 0 and not pacemaker.is_calming
+}
+
+test "after any touches, calming leaves nothing circling" (touches: List<(ring.Spot, u8)>) {
+  expect calms_after(touches)
+}
+
+test "calming isn't cut short by a pulse that's about to die" {
+  expect calms_after([(0, 9), (5, 8), (0, 7), (0, 3)])
+}
