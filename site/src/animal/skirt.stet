@@ -1,0 +1,98 @@
+// The skirt has a muscle for each nerve cell. A pulse curls it, and as it moves it pushes water.
+import math { pi }
+import ./ring { Ring, Spot }
+import ./shape { Vector, ribs }
+
+// A muscle is a spring that a pulse plucks, so a ripple or two trail behind each pulse.
+const stiffness = 0.11
+const damping = 0.16
+const pull = 0.17
+
+const flinch_reach = 22
+const tightest_clench = 2.7
+
+// Angles are in radians, and speeds are per tick.
+data Muscle {
+  tension: F64 = 0.0,
+  ripple: F64 = 0.0,
+  speed: F64 = 0.0,
+  // A flinch sets `fright`, which fades. `clench` follows it, so it shuts fast and opens slowly.
+  fright: F64 = 0.0,
+  clench: F64 = 0.0,
+}
+
+fn Muscle.tick(edit self, is_fired: Bool) {
+  @tension = if is_fired { 1.0 } else { @tension * 0.72 }
+  @speed += pull * @tension - stiffness * @ripple - damping * @speed
+  @ripple += @speed
+  @clench += (@fright - @clench) * 0.24
+  @fright *= 0.95
+}
+
+// One piece of the edge shoving the water. `force` is how hard the water shoves back.
+pub data Push { at: Vector, force: Vector }
+
+pub type Skirt {
+  muscles: List<Muscle>,
+  pub readonly curls: List<F64>,
+  // The curls as they were one tick ago.
+  pub readonly last_curls: List<F64>,
+}
+  claim @muscles.size == ring.size and @curls.size == ring.size and @last_curls.size == ring.size
+
+pub fn Skirt.new() -> Skirt {
+  flat = List.filled(ring.size, 0.0)
+  Skirt { muscles: List.filled(ring.size, Muscle {}), curls: flat, last_curls: flat }
+}
+
+pub fn Skirt.tick(edit self, nerves: Ring) {
+  for spot in 0..ring.size { @muscles[spot].tick(nerves.is_firing(spot)) }
+  curls = @muscles.map(muscle => muscle.ripple + muscle.clench)
+  @last_curls = replace(edit @curls, curls)
+}
+
+// Clenches the muscles round a spot. `vigor` is from 0 to 1.
+pub fn Skirt.flinch(edit self, center: Spot, vigor: F64) {
+  for spot in 0..ring.size {
+    distance = ring.distance(spot, center)
+    if distance >= flinch_reach { continue }
+    share = 0.5 + 0.5 * (pi * F64(distance) / F64(flinch_reach)).cos()
+    edit muscle = @muscles[spot]
+    muscle.fright = max(muscle.fright, tightest_clench * vigor * share)
+  }
+}
+
+pub spec fn Skirt.is_still(self) -> Bool {
+  every spot in 0..ring.size { @curls[spot] == @last_curls[spot] }
+}
+
+// How the skirt pushed the water in the last tick. `skyward` is the way that the animal feels is
+// up.
+pub fn Skirt.pushes(self, skyward: Vector) -> List<Push> {
+  claim if @is_still() { result.is_empty() }
+
+  var pushes = List<Push>()
+  for spot in 0..ring.size {
+    if @curls[spot] != @last_curls[spot] { pushes.push(@push_at(spot, skyward)) }
+  }
+
+  pushes
+}
+
+// Water resists a sheet that moves face on, by the square of its speed. The slope of a traveling
+// ripple faces partly along the edge, and that's what drives the animal forward.
+fn Skirt.push_at(self, spot: Spot, skyward: Vector) -> Push {
+  rib = ribs[spot]
+  tip = @tip(spot)
+  along_edge = @tip(ring.clockwise_of(spot)) - @tip(ring.counterclockwise_of(spot))
+  facing = (tip - rib.root).cross(along_edge).normalize_or_zero()
+  speed = (tip - rib.tip(@last_curls[spot])).dot(facing)
+
+  // To right itself, the animal feathers its edge as a rower does an oar. The high side grips the
+  // water on its upstroke, and the low side on its downstroke.
+  height = (2.5 * rib.outward.dot(skyward)).clamp(-0.9, 0.9)
+  grip = 1.0 + height * speed.sign()
+  Push { at: tip, force: facing * (-grip * speed * speed.abs()) }
+}
+
+fn Skirt.tip(self, spot: Spot) -> Vector { ribs[spot].tip(@curls[spot]) }
