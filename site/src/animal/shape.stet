@@ -25,7 +25,7 @@ pub fn rib_at(place: F64) -> Rib {
   Rib {
     root: vec3(half_length * ahead, half_width * aside, 0.0),
     outward: vec3(ahead - 0.18 * aside * aside, 1.25 * aside, 0.0).normalize_or_zero(),
-    length: 0.72 + 0.2 * aside * aside - 0.34 * veil,
+    length: 0.74 + 0.16 * aside * aside - 0.14 * veil,
   }
 }
 

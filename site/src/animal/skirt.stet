@@ -21,19 +21,27 @@ data Muscle {
   clench: F64 = 0.0,
 }
 
-fn Muscle.tick(edit self, is_fired: Bool) {
-  @tension = if is_fired { 1.0 } else { @tension * 0.72 }
+fn Muscle.tick(edit self, is_fired: Bool, effort: F64) {
+  @tension = if is_fired { effort } else { @tension * 0.72 }
   @speed += pull * @tension - stiffness * @ripple - damping * @speed
   @ripple += @speed
   @clench += (@fright - @clench) * 0.24
   @fright *= 0.95
 }
 
+// A tight clench leaves little room to ripple.
+fn Muscle.curl(self) -> F64 { @clench + @ripple * max(1.0 - @clench / 2.0, 0.0) }
+
+// A slack edge gives way to the water, but in a bad fright it's as stiff as a paddle.
+fn Muscle.firmness(self) -> F64 { 1.0 + 16.0 * max(@fright - 1.4, 0.0) }
+
 // One piece of the edge shoving the water. `force` is how hard the water shoves back.
 pub data Push { at: Vector, force: Vector }
 
 pub type Skirt {
   muscles: List<Muscle>,
+  // An angle that turns slowly. It favors one side and then the other, so the animal meanders.
+  whim: F64 = 0.0,
   pub readonly curls: List<F64>,
   // The curls as they were one tick ago.
   pub readonly last_curls: List<F64>,
@@ -46,8 +54,13 @@ pub fn Skirt.new() -> Skirt {
 }
 
 pub fn Skirt.tick(edit self, nerves: Ring) {
-  for spot in 0..ring.size { @muscles[spot].tick(nerves.is_firing(spot)) }
-  curls = @muscles.map(muscle => muscle.ripple + muscle.clench)
+  favor = 0.06 * @whim.sin()
+  @whim += 0.006
+  for spot in 0..ring.size {
+    @muscles[spot].tick(nerves.is_firing(spot), 1.0 + favor * ribs[spot].outward.y)
+  }
+
+  curls = @muscles.map(muscle => muscle.curl())
   @last_curls = replace(edit @curls, curls)
 }
 
@@ -71,9 +84,11 @@ pub spec fn Skirt.is_still(self) -> Bool {
 pub fn Skirt.pushes(self, skyward: Vector) -> List<Push> {
   claim if @is_still() { result.is_empty() }
 
+  // A frightened animal forgets to keep its balance.
+  poise = max(1.0 - @muscles.sum(muscle => muscle.fright) / 4.0, 0.0)
   var pushes = List<Push>()
   for spot in 0..ring.size {
-    if @curls[spot] != @last_curls[spot] { pushes.push(@push_at(spot, skyward)) }
+    if @curls[spot] != @last_curls[spot] { pushes.push(@push_at(spot, skyward * poise)) }
   }
 
   pushes
@@ -91,7 +106,7 @@ fn Skirt.push_at(self, spot: Spot, skyward: Vector) -> Push {
   // To right itself, the animal feathers its edge as a rower does an oar. The high side grips the
   // water on its upstroke, and the low side on its downstroke.
   height = (2.5 * rib.outward.dot(skyward)).clamp(-0.9, 0.9)
-  grip = 1.0 + height * speed.sign()
+  grip = @muscles[spot].firmness() + height * speed.sign()
   Push { at: tip, force: facing * (-grip * speed * speed.abs()) }
 }
 

@@ -1,8 +1,9 @@
-// The skirt this many ticks after one beat of the head.
+// The skirt this many ticks after one beat of the head, with neither side favored.
 fn after_one_beat(ticks: Int) -> Skirt {
   var skirt = Skirt(), nerves = Ring()
   nerves.excite(ring.head)
   for _ in 0..ticks {
+    skirt.whim = 0.0
     skirt.tick(nerves)
     nerves.tick()
   }

@@ -1,0 +1,67 @@
+// Where the animal is, and how the skirt's pushes move it. Nothing else can, since `after` is the
+// only way to get a Body that has moved.
+import vectors { vec3 }
+import extra/space
+import ./shape { Vector, up, zero }
+import ./skirt { Push }
+
+// How readily it's moved, and how readily it's turned about each of its own axes.
+const lightness = 0.01
+const agility: Vector = vec3(0.036, 0.04, 0.018)
+
+// The share of its speed that the water leaves it after a tick.
+const glide = 0.965
+
+// The water won't let it go or turn faster than this in a tick.
+const top_speed = 0.06
+const fastest_spin = 0.19
+
+pub data Pose { position: Vector, attitude: space.Quat<F64> }
+
+// The pose that's this `share` of the way to another.
+pub fn Pose.toward(self, other: Pose, share: F64) -> Pose {
+  Pose {
+    position: @position.mix(other.position, share),
+    attitude: @attitude.slerp(other.attitude, share),
+  }
+}
+
+// Which way is up, in the animal's own axes. Its z is 1 when level, and -1 when on its back.
+pub fn Pose.skyward(self) -> Vector { @attitude.inverse().rotate(up) }
+
+// `velocity` is in the sea's axes and `spin` is in the animal's. Both are per tick.
+pub type Body { pub readonly pose: Pose, pub readonly velocity: Vector, pub readonly spin: Vector }
+
+pub fn Body.new(heading: F64) -> Body {
+  claim result.is_at_rest()
+
+  attitude = space.Quat.from_rotation_vector(up * heading)
+  Body { pose: Pose { position: zero, attitude }, velocity: zero, spin: zero }
+}
+
+pub fn Body.is_at_rest(self) -> Bool { @velocity == zero and @spin == zero }
+
+// The body one tick later.
+pub fn Body.after(self, pushes: [Push]) -> Body {
+  claim if pushes.is_empty() and @is_at_rest() { identical(result, self) }
+
+  if pushes.is_empty() and @is_at_rest() { return self }
+
+  var force = zero, torque = zero
+  for push in pushes {
+    force += push.force
+    torque += push.at.cross(push.force)
+  }
+
+  // It stays at one depth, within reach of whoever is stroking it.
+  thrust = @pose.attitude.rotate(force)
+  velocity = limited(@velocity * glide + vec3(thrust.x, thrust.y, 0.0) * lightness, top_speed)
+  spin = limited(@spin * glide + torque * agility, fastest_spin)
+  turned = @pose.attitude.times(space.Quat.from_rotation_vector(spin))
+  attitude = turned.normalize() else panic("the animal's attitude isn't a rotation")
+  Body { pose: Pose { position: @pose.position + velocity, attitude }, velocity, spin }
+}
+
+fn limited(vector: Vector, limit: F64) -> Vector {
+  if vector.length() > limit { vector * (limit / vector.length()) } else { vector }
+}

@@ -1,0 +1,76 @@
+// The whole animal. Touches reach the nerves, the nerves curl the skirt, and the skirt moves the
+// body.
+import ./body { Body }
+import ./cell
+import ./pacemaker { Pacemaker }
+import ./ring { Ring }
+import ./skin { Skin, Strength, Touch }
+import ./skirt { Skirt }
+
+// A flinch fires the cells this close to the touch. Any other touch fires just one.
+const startled_reach = 2
+
+// What came of a touch. `tolerance` is the most that its spot would have taken calmly.
+pub data Reaction { touch: Touch, tolerance: Int, flinched: Bool }
+
+pub type Slug {
+  pub readonly nerves: Ring,
+  pub readonly pacemaker: Pacemaker,
+  pub readonly skin: Skin,
+  pub readonly skirt: Skirt,
+  pub readonly body: Body,
+}
+
+pub fn Slug.new(heading: F64 = 0.0) -> Slug {
+  Slug { nerves: Ring(), pacemaker: Pacemaker(), skin: Skin(), skirt: Skirt(), body: Body(heading) }
+}
+
+pub fn Slug.calm(edit self) {
+  claim identical(self, Slug { ..old self, pacemaker: @pacemaker })
+
+  @pacemaker.calm()
+}
+
+// Lives through one tick, in which it's given these touches.
+pub fn Slug.tick(edit self, touches: [Touch]) -> List<Reaction> {
+  // No neighbor, beat or touch can cut a cell's rest short.
+  claim every spot in 0..ring.size {
+    cell.keeps_rest((old @nerves).cells[spot], @nerves.cells[spot])
+  }
+
+  // The body is moved by the skirt's pushes, and by nothing else.
+  claim identical(@body, (old @body).after(@skirt.pushes((old @body).pose.skyward())))
+  claim if @skirt.is_still() and (old @body).is_at_rest() { identical(@body, old @body) }
+
+  // Every touch is felt, and leaves its cell firing unless that was resting.
+  claim result.size == touches.size
+  claim every touch in touches { not @nerves.is_ready(touch.spot) }
+
+  @nerves.tick()
+  @skin.tick()
+  if @pacemaker.tick(@nerves) { @nerves.excite(ring.head) }
+
+  var reactions = List<Reaction>()
+  for touch in touches { reactions.push(@feel(touch)) }
+
+  @skirt.tick(@nerves)
+  @body = @body.after(@skirt.pushes(@body.pose.skyward()))
+  reactions
+}
+
+fn Slug.feel(edit self, touch: Touch) -> Reaction {
+  claim result.touch == touch and result.tolerance == (old @skin).tolerance(touch.spot)
+  claim result.flinched == (touch.strength > result.tolerance)
+  claim if not result.flinched { identical(@skirt, old @skirt) }
+
+  tolerance = @skin.tolerance(touch.spot)
+  flinched = @skin.feel(touch)
+  @nerves.excite(touch.spot, reach: if flinched { startled_reach } else { 0 })
+  if flinched { @skirt.flinch(touch.spot, vigor(touch.strength, tolerance)) }
+  Reaction { touch, tolerance, flinched }
+}
+
+// A touch that's barely too strong gets a twitch, and one that's far too strong gets a full curl.
+fn vigor(strength: Strength, tolerance: Int) -> F64 {
+  min(0.25 + F64(strength - tolerance) / 90.0, 1.0)
+}

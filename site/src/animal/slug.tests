@@ -1,0 +1,85 @@
+import ./ring { Spot }
+
+fn swim(edit slug: Slug, ticks: Int) {
+  for _ in 0..ticks { _ = slug.tick([]) }
+}
+
+// Whether it ends up on its back at any time in the next three seconds.
+fn turns_over(edit slug: Slug) -> Bool {
+  var lowest = 1.0
+  for _ in 0..90 {
+    swim(edit slug, 1)
+    lowest = min(lowest, slug.body.pose.skyward().z)
+  }
+
+  lowest < -0.5
+}
+
+test "left alone, it swims head first and stays level" {
+  var slug = Slug()
+  swim(edit slug, 300)
+  position = slug.body.pose.position
+  expect position.x > 4.0 and position.y.abs() < position.x / 2.0
+  expect slug.body.pose.skyward().z > 0.95
+}
+
+test "without the skirt's pushes, it glides to a stop" {
+  var slug = Slug()
+  swim(edit slug, 150)
+  var gliding = slug.body
+  for _ in 0..300 {
+    later = gliding.after([])
+    expect later.velocity.length() < gliding.velocity.length()
+    expect later.spin.length() < gliding.spin.length()
+    gliding = later
+  }
+
+  expect gliding.velocity.length() < 0.00001
+}
+
+test "a poke anywhere turns it over, and it rights itself" {
+  var slug = Slug()
+  swim(edit slug, each(120, 136))
+  _ = slug.tick([Touch { spot: each(0, 15, 30, 45, 60, 80, 100), strength: 90 }])
+  expect turns_over(edit slug)
+  swim(edit slug, 240)
+  expect slug.body.pose.skyward().z > 0.85
+}
+
+test "a gentle touch gets a twitch, and no somersault" {
+  var slug = Slug()
+  swim(edit slug, 120)
+  touch = Touch { spot: each(0, 30, 60), strength: 30 }
+  expect slug.tick([touch]) == [Reaction { touch, tolerance: 15, flinched: true }]
+  expect not turns_over(edit slug)
+}
+
+test "a circling pulse turns it the other way" {
+  (spot, surplus) = each((20, -1), (100, 1))
+  var slug = Slug()
+  swim(edit slug, 30)
+  _ = slug.tick([Touch { spot, strength: 5 }])
+  swim(edit slug, 600)
+  expect slug.nerves.pulses().surplus() == surplus
+  expect slug.body.spin.z * F64(surplus) < -0.005
+}
+
+test "however it's handled, no cell fires twice in ten ticks and the body stays finite" (
+  steps: List<(List<Touch>, u8)>,
+) {
+  var slug = Slug(), now = 0, fired_at = List.filled(ring.size, -10)
+  for (touches, ticks) in steps {
+    for _ in 0..ticks % 12 {
+      _ = slug.tick(touches)
+      for spot in 0..ring.size {
+        if not slug.nerves.is_firing(spot) { continue }
+        expect now - fired_at[spot] >= 10
+        fired_at[spot] = now
+      }
+
+      now += 1
+    }
+  }
+
+  expect slug.body.pose.position.is_finite() and slug.body.pose.skyward().is_finite()
+}
