@@ -1,0 +1,26 @@
+// The view from above. It turns places in the sea into pixels of the canvas.
+import vectors { vec2, vec3 }
+import ../animal/shape { Vector }
+
+pub type Point = vectors.Vec2<F64>
+
+const eye_height = 10.0
+
+// The view leans a little from the vertical, so that the ripples show in outline.
+const lean: Point = vec2(0.42.cos(), 0.42.sin())
+
+pub data Camera { focus: Vector, width: F64, height: F64 }
+
+// The pixels in one unit, at the animal's depth. The animal fits whichever way it faces.
+pub fn Camera.scale(self) -> F64 { min(@width / 3.8, @height / 3.9) }
+
+pub fn Camera.center(self) -> Point { vec2(@width / 2.0, @height / 2.0) }
+
+// The result's z is how far the point is toward the eye, by which things are put in order.
+pub fn Camera.project(self, point: Vector) -> Vector {
+  offset = point - @focus
+  leaned = vec2(offset.y, offset.z).rotate(lean)
+  nearness = eye_height / (eye_height - leaned.y)
+  pixel = @center() + vec2(offset.x, leaned.x) * (@scale() * nearness)
+  vec3(pixel.x, pixel.y, leaned.y)
+}

@@ -1,0 +1,58 @@
+// The animal's shape at one moment, as the camera sees it.
+import math { tau }
+import ../animal/body { Pose }
+import ../animal/ring
+import ../animal/shape { Rib, Vector }
+import ../tank { Tank }
+import ./camera { Camera }
+
+const frill_count = 23.0
+
+pub data Figure { camera: Camera, pose: Pose, curls: List<F64> }
+
+pub fn Figure.new(tank: Tank, width: F64, height: F64) -> Figure {
+  skirt = tank.slug.skirt
+  between = List.filled_by(ring.size, spot => {
+    skirt.last_curls[spot] + (skirt.curls[spot] - skirt.last_curls[spot]) * tank.blend
+  })
+
+  Figure { camera: Camera { focus: tank.focus, width, height }, pose: tank.pose(), curls: between }
+}
+
+// Where a point of the animal is on the canvas.
+pub fn Figure.project(self, point: Vector) -> Vector {
+  @camera.project(@pose.position + @pose.attitude.rotate(point))
+}
+
+// A smooth curve along the muscles' curls, which is a quadratic B-spline.
+fn Figure.curl_at(self, place: F64) -> F64 {
+  spot = place.round().to_int_clamped().floor_mod(ring.size)
+  past = place - place.round()
+  @curls[ring.counterclockwise_of(spot)] * (0.5 - past) * (0.5 - past) / 2.0
+    + @curls[spot] * (0.75 - past * past)
+    + @curls[ring.clockwise_of(spot)] * (0.5 + past) * (0.5 + past) / 2.0
+}
+
+// A rib as it's drawn. The edge is too long to lie flat, so it buckles into frills. `frill` is how
+// far that moves this rib's tip.
+pub data Pleat { rib: Rib, curl: F64, frill: Vector }
+
+pub fn Figure.pleat(self, place: F64) -> Pleat {
+  rib = shape.rib_at(place)
+  curl = @curl_at(place)
+  angle = tau * place / F64(ring.size)
+  phase = frill_count * angle + 0.9 * (3.0 * angle).sin() + 0.5 * (8.0 * angle).cos() + 0.6 * curl
+  swell = phase.sin()
+
+  // Swaying sideways twice in each frill rounds it into a lobe.
+  sway = shape.up.cross(rib.outward) * (-0.028 * (2.0 * phase).sin())
+  Pleat {
+    rib: Rib { ..rib, length: rib.length * (1.0 + 0.065 * swell) },
+    curl,
+    frill: sway + shape.up * (0.085 * (phase + 0.5).sin()),
+  }
+}
+
+pub fn Pleat.point(self, fraction: F64) -> Vector {
+  @rib.point(@curl, fraction) + @frill * (fraction * fraction * fraction)
+}

@@ -1,0 +1,22 @@
+// Paints one frame, from the sea floor up.
+import browser
+import ../tank { Tank }
+import ./anatomy
+import ./figure { Figure }
+import ./dyes { Dyes }
+import ./solids
+import ./water { Backdrop }
+
+// It holds whatever can be made once and used in every frame.
+pub type Painter { pen: CanvasRenderingContext2D, dyes: Dyes, backdrop: Backdrop }
+
+pub fn Painter.new(pen: CanvasRenderingContext2D) -> Painter {
+  Painter { pen, dyes: Dyes(pen), backdrop: Backdrop() }
+}
+
+pub fn Painter.paint(self, tank: Tank) {
+  figure = Figure(tank, F64(@pen.canvas.width), F64(@pen.canvas.height))
+  camera = figure.camera
+  @backdrop.paint(@pen, figure, tank.seconds())
+  solids.paint(@pen, @dyes, anatomy.pieces(figure, tank.seconds()), camera.scale())
+}

@@ -1,0 +1,38 @@
+// The canvas that fills the window, and the loop that drives it.
+import browser
+import ./aquarium
+import ./picture/scene { Painter }
+
+// A larger canvas than this is slow to fill, and hardly looks sharper.
+const most_pixels = 3_000_000.0
+
+pub view Stage() {
+  <canvas
+    id="sea"
+    role="img"
+    aria-label="A scarlet sea slug, swimming"
+    on.mount={await animate(element)}
+  ></canvas>
+}
+
+fn animate(canvas: HTMLCanvasElement) {
+  pen = canvas.get_context("2d") else return
+  painter = Painter(pen)
+  var last_frame = await Window.next_frame()
+  loop {
+    fit_to_window(canvas)
+    painter.paint(aquarium.tank)
+    now = await Window.next_frame()
+    aquarium.pass_time((now - last_frame) / 1000.0)
+    last_frame = now
+  }
+}
+
+fn fit_to_window(canvas: HTMLCanvasElement) {
+  (across, down) = Window.size()
+  ratio = min(window.device_pixel_ratio, (most_pixels / F64(max(across * down, 1))).sqrt())
+  width = (F64(across) * ratio).to_int_clamped(1, 8192)
+  height = (F64(down) * ratio).to_int_clamped(1, 8192)
+  if canvas.width != width { canvas.width = width }
+  if canvas.height != height { canvas.height = height }
+}

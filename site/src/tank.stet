@@ -1,0 +1,43 @@
+// The animal and its surroundings. Frames come at any rate, and this turns them into whole ticks.
+import ./animal/body { Pose }
+import ./animal/pacemaker { ticks_per_second }
+import ./animal/shape { Vector }
+import ./animal/slug { Slug }
+
+pub type Tank {
+  pub readonly slug: Slug,
+  last_pose: Pose,
+  pub readonly ticks: Int = 0,
+  // How far the picture is between the last tick and this one, from 0 to 1.
+  pub readonly blend: F64 = 0.0,
+  // The point that the view is centered on, which trails the animal.
+  pub readonly focus: Vector = shape.zero,
+}
+
+// The animal is already swimming when it's first seen.
+pub fn Tank.new() -> Tank {
+  slug = Slug(heading: -0.45)
+  var tank = Tank { slug, last_pose: slug.body.pose }
+  for _ in 0..12 { tank.advance(0.25) }
+  tank
+}
+
+pub fn Tank.seconds(self) -> F64 { (F64(@ticks) + @blend) / F64(ticks_per_second) }
+
+pub fn Tank.pose(self) -> Pose { @last_pose.toward(@slug.body.pose, @blend) }
+
+pub fn Tank.advance(edit self, seconds: F64) {
+  @blend += seconds * F64(ticks_per_second)
+  while @blend >= 1.0 {
+    @blend -= 1.0
+    @tick()
+  }
+
+  @focus = @pose().position.mix(@focus, (-4.0 * seconds).exp())
+}
+
+fn Tank.tick(edit self) {
+  @ticks += 1
+  @last_pose = @slug.body.pose
+  _ = @slug.tick([])
+}
