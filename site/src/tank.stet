@@ -3,9 +3,11 @@ import ./animal/body { Pose }
 import ./animal/pacemaker { ticks_per_second }
 import ./animal/shape { Vector }
 import ./animal/slug { Slug }
+import ./wake { Wake }
 
 pub type Tank {
   pub readonly slug: Slug,
+  pub readonly wake: Wake = Wake(),
   last_pose: Pose,
   pub readonly ticks: Int = 0,
   // How far the picture is between the last tick and this one, from 0 to 1.
@@ -40,4 +42,5 @@ fn Tank.tick(edit self) {
   @ticks += 1
   @last_pose = @slug.body.pose
   _ = @slug.tick([])
+  @wake.tick(@slug)
 }

@@ -56,3 +56,6 @@ pub fn Figure.pleat(self, place: F64) -> Pleat {
 pub fn Pleat.point(self, fraction: F64) -> Vector {
   @rib.point(@curl, fraction) + @frill * (fraction * fraction * fraction)
 }
+
+// Where the skirt's edge is on the canvas.
+pub fn Figure.edge(self, place: F64) -> Vector { @project(@pleat(place).point(1.0)) }

@@ -4,19 +4,28 @@ import ../tank { Tank }
 import ./anatomy
 import ./figure { Figure }
 import ./dyes { Dyes }
+import ./lights
 import ./solids
 import ./water { Backdrop }
 
 // It holds whatever can be made once and used in every frame.
-pub type Painter { pen: CanvasRenderingContext2D, dyes: Dyes, backdrop: Backdrop }
+pub type Painter {
+  pen: CanvasRenderingContext2D,
+  dyes: Dyes,
+  backdrop: Backdrop,
+  halo: CanvasGradient,
+}
 
 pub fn Painter.new(pen: CanvasRenderingContext2D) -> Painter {
-  Painter { pen, dyes: Dyes(pen), backdrop: Backdrop() }
+  Painter { pen, dyes: Dyes(pen), backdrop: Backdrop(), halo: lights.make_halo(pen) }
 }
 
 pub fn Painter.paint(self, tank: Tank) {
   figure = Figure(tank, F64(@pen.canvas.width), F64(@pen.canvas.height))
   camera = figure.camera
   @backdrop.paint(@pen, figure, tank.seconds())
+  lights.paint_glints(@pen, camera, tank.wake.glints, tank.blend)
   solids.paint(@pen, @dyes, anatomy.pieces(figure, tank.seconds()), camera.scale())
+  lights.paint_nerves(@pen, @halo, figure, tank.slug.nerves)
+  lights.paint_flashes(@pen, figure, tank.wake.flashes, tank.blend)
 }

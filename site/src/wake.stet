@@ -1,0 +1,47 @@
+// What the animal leaves in the water. It's only for show, and nothing here acts on the animal.
+import random
+import ./animal/ring { Spot }
+import ./animal/shape { Vector }
+import ./animal/slug { Slug }
+
+pub const glint_ticks = 50
+pub const flash_ticks = 16
+
+// A speck of plankton, which lights up when the skirt pushes the water that it's in.
+pub data Glint { position: Vector, velocity: Vector, age: Int = 0 }
+
+// It marks where two pulses canceled.
+pub data Flash { spot: Spot, age: Int = 0 }
+
+pub type Wake {
+  pub readonly glints: List<Glint> = [],
+  pub readonly flashes: List<Flash> = [],
+  rng: random.Rng = random.new(1),
+}
+
+pub fn Wake.new() -> Wake { Wake {} }
+
+pub fn Wake.tick(edit self, slug: Slug) {
+  for edit glint in @glints {
+    glint.position += glint.velocity
+    glint.velocity *= 0.95
+    glint.age += 1
+  }
+
+  for edit flash in @flashes { flash.age += 1 }
+  @glints.retain(glint => glint.age < glint_ticks)
+  @flashes.retain(flash => flash.age < flash_ticks)
+  for spot in slug.nerves.collisions() { @flashes.push(Flash { spot }) }
+  @stir(slug)
+}
+
+fn Wake.stir(edit self, slug: Slug) {
+  pose = slug.body.pose
+  for push in slug.skirt.pushes(pose.skyward()) {
+    vigor = min(push.force.length().sqrt(), 0.25)
+    if not @rng.chance(vigor / 2.0) { continue }
+    position = pose.position + pose.attitude.rotate(push.at * (1.0 + 0.12 * @rng.float()))
+    velocity = pose.attitude.rotate(push.force.normalize_or_zero()) * (-0.4 * vigor)
+    @glints.push(Glint { position, velocity })
+  }
+}
