@@ -4,6 +4,10 @@
 
 :root {
   --font-heading: "Iowan Old Style", "Palatino Linotype", Palatino, Georgia, serif;
+  --pulse: #6feeff;
+  --trust: #ffc94d;
+  --flinch: #ff6a55;
+  --quiet: #a5c8cf;
 }
 
 body { background: #04161f }
@@ -12,6 +16,8 @@ main {
   position: fixed;
   inset: 0;
   color: #e8f6f5;
+  -webkit-user-select: none;
+  user-select: none;
 }
 
 #sea {
@@ -19,6 +25,9 @@ main {
   inset: 0;
   width: 100%;
   height: 100%;
+  cursor: pointer;
+  touch-action: none;
+  -webkit-tap-highlight-color: transparent;
 }
 
 main > header {
@@ -32,4 +41,102 @@ h1 {
   font-size: 2rem;
   font-style: italic;
   font-weight: 400;
+}
+
+.glass {
+  border: 1px solid #9be3ee24;
+  border-radius: 1.25rem;
+  background: #041827c4;
+}
+
+/* The instruments */
+
+aside {
+  position: absolute;
+  top: 1.5rem;
+  right: 1.5rem;
+  display: grid;
+  gap: 1rem;
+  width: 15.5rem;
+  padding: 1rem 1.1rem;
+}
+
+aside h2 {
+  color: var(--quiet);
+  font: 600 0.68rem/1.6 var(--font-sans);
+  letter-spacing: 0.07em;
+  text-transform: uppercase;
+}
+
+.verdict { font: italic 1.1rem/1.35 var(--font-heading) }
+
+.detail {
+  color: var(--quiet);
+  font-size: 0.78rem;
+  font-variant-numeric: tabular-nums;
+}
+
+.gauge {
+  position: relative;
+  height: 6px;
+  margin: 0.55rem 0;
+  border-radius: 3px;
+  background: #ffffff1f;
+}
+
+.gauge .tolerance {
+  height: 100%;
+  border-radius: inherit;
+  background: var(--trust);
+  transition: width 0.2s;
+}
+
+.gauge .strength {
+  position: absolute;
+  top: -4px;
+  width: 4px;
+  height: 14px;
+  margin-left: -2px;
+  border-radius: 2px;
+  background: white;
+  transition: left 0.2s;
+}
+
+.gauge .flinched { background: var(--flinch) }
+
+/* The controls */
+
+main > footer {
+  position: absolute;
+  inset: auto 0.5rem 1.25rem;
+  display: flex;
+  flex-wrap: wrap;
+  justify-content: center;
+  gap: 0.5rem 0.75rem;
+  pointer-events: none;
+}
+
+footer .glass {
+  display: flex;
+  gap: 2px;
+  padding: 4px;
+  border-radius: 2rem;
+  pointer-events: auto;
+}
+
+footer button {
+  height: 2.5rem;
+  padding: 0 0.9rem;
+  border: none;
+  border-radius: 2rem;
+  background: none;
+  box-shadow: none;
+  color: inherit;
+}
+
+footer button:hover:enabled { background: #ffffff1a }
+
+footer button[aria-pressed="true"]:enabled {
+  background: #d9f5f4;
+  color: #06283a;
 }

@@ -1,8 +1,12 @@
+import ./dock { Dock }
+import ./readout { Readout }
 import ./stage { Stage }
 
 view Page() {
   <main class="dark">
     <Stage/>
     <header><h1>"The Ruffled Sea Slug"</h1></header>
+    <aside class="glass"><Readout/></aside>
+    <Dock/>
   </main>
 }

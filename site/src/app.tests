@@ -1,22 +1,91 @@
-import test_tabs { css, open_tab, wait }
+import test_tabs { BrowserTab, css, open_tab, wait }
 
 with test_tabs
+
+const sea = css("#sea")
+const untouched: List<Text> = ["Last touch", "Nothing has touched it yet."]
+
+// Every frame is painted in software, so there are few of them.
+fn open_aquarium() -> BrowserTab {
+  tab = open_tab("/")
+  tab.set_frame_rate(5)
+  wait(200ms)
+  tab
+}
+
+fn reaction(tab: BrowserTab) -> List<Text> { tab.texts(css("#reaction h2, #reaction p")) }
+
+fn click_at(tab: BrowserTab, target: Str, x: F64, y: F64) {
+  tab.point_at(target, x, y)
+  tab.pointer_down()
+  tab.pointer_up()
+  wait(200ms)
+}
 
 test "a scarlet animal swims in the middle of blue water" {
   tab = open_tab("/")
   wait(100ms)
-  animal = tab.color_at(css("#sea"), 690.0, 460.0)
-  water = tab.color_at(css("#sea"), 100.0, 400.0)
+  animal = tab.color_at(sea, 690.0, 460.0)
+  water = tab.color_at(sea, 100.0, 400.0)
   expect animal.r > 120 and animal.r > 2 * animal.g and animal.r > 2 * animal.b
   expect water.b > water.r
 }
 
 test "the sea floor slides by as it swims" {
-  tab = open_tab("/")
-  tab.set_frame_rate(5)
-  wait(200ms)
-  before = List.filled_by(8, i => tab.color_at(css("#sea"), 200.0, 100.0 + 80.0 * F64(i)))
+  tab = open_aquarium()
+  before = List.filled_by(8, i => tab.color_at(sea, 200.0, 100.0 + 80.0 * F64(i)))
   wait(1s)
-  after = List.filled_by(8, i => tab.color_at(css("#sea"), 200.0, 100.0 + 80.0 * F64(i)))
+  after = List.filled_by(8, i => tab.color_at(sea, 200.0, 100.0 + 80.0 * F64(i)))
   expect after != before and after.all(color => color.a == 255)
+}
+
+test "hovering, a right click and a click in open water don't touch it" {
+  tab = open_aquarium()
+  tab.point_at(sea, 730.0, 520.0)
+  wait(200ms)
+  tab.right_click(sea)
+  click_at(tab, sea, 150.0, 400.0)
+  expect reaction(tab) == untouched
+}
+
+test "each tool has its own strength, and the page says where it landed" {
+  tab = open_aquarium()
+  tab.click("Feather")
+  click_at(tab, sea, 400.0, 520.0)
+  expect reaction(tab)
+    == ["Last touch: tail", "Too light to startle it.", "Strength 5, where it could bear 15"]
+  tab.click("Fingertip")
+  click_at(tab, sea, 720.0, 520.0)
+  expect reaction(tab) == [
+    "Last touch: right side",
+    "That tickles! It flinched.",
+    "Strength 30, where it could bear 15",
+  ]
+  tab.click("Poke")
+  click_at(tab, sea, 900.0, 270.0)
+  expect reaction(tab)
+    == ["Last touch: head", "Too rough! It flinched.", "Strength 90, where it could bear 15"]
+  expect tab.attribute(css(".tolerance"), "style") == "width: 15%;"
+  expect tab.attribute(css(".strength.flinched"), "style") == "left: 90%;"
+}
+
+test "scrubbing quickly with a fingertip is rough" {
+  tab = open_aquarium()
+  tab.point_at(sea, 450.0, 500.0)
+  tab.pointer_down()
+  wait(200ms)
+  for x in [800.0, 450.0, 800.0] { tab.point_at(sea, x, 500.0) }
+  wait(200ms)
+  expect reaction(tab)[1..] == ["Too rough! It flinched.", "Strength 75, where it could bear 15"]
+}
+
+test "a touch that's interrupted stops stroking" {
+  tab = open_aquarium()
+  tab.finger_down(sea, 720.0, 520.0)
+  tab.finger_down(sea, 400.0, 520.0, finger: 2)
+  wait(400ms)
+  tab.cancel_touch()
+  before = reaction(tab)
+  wait(1s)
+  expect before != untouched and reaction(tab) == before
 }

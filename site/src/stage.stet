@@ -1,6 +1,10 @@
 // The canvas that fills the window, and the loop that drives it.
 import browser
+import vectors { vec2 }
+import ./animal/shape
 import ./aquarium
+import ./hands { Aim }
+import ./picture/camera { Camera }
 import ./picture/scene { Painter }
 
 // A larger canvas than this is slow to fill, and hardly looks sharper.
@@ -11,8 +15,22 @@ pub view Stage() {
     id="sea"
     role="img"
     aria-label="A scarlet sea slug, swimming"
+    on.pointerdown={if event.button == 0 { aquarium.press(event.id, aim_of(event)) }}
+    on.pointermove={aquarium.move(event.id, aim_of(event), distance_moved(event))}
+    on.pointerup={aquarium.lift(event.id)}
+    on.pointercancel={aquarium.lift(event.id)}
     on.mount={await animate(element)}
   ></canvas>
+}
+
+fn aim_of(event: PointerEvent) -> Aim {
+  :canvas(vec2(event.x, event.y), vec2(event.width, event.height))
+}
+
+// It's in the sea's units, so that a stroke feels the same on any screen.
+fn distance_moved(event: PointerEvent) -> F64 {
+  lens = Camera { focus: shape.zero, width: event.width, height: event.height }
+  event.dx.hypot(event.dy) / lens.scale()
 }
 
 fn animate(canvas: HTMLCanvasElement) {

@@ -1,13 +1,18 @@
 // The animal and its surroundings. Frames come at any rate, and this turns them into whole ticks.
 import ./animal/body { Pose }
 import ./animal/pacemaker { ticks_per_second }
+import ./animal/ring { Spot }
 import ./animal/shape { Vector }
-import ./animal/slug { Slug }
+import ./animal/slug { Reaction, Slug }
+import ./hands { Aim, Hands }
+import ./picture/figure { Figure }
 import ./wake { Wake }
 
 pub type Tank {
   pub readonly slug: Slug,
   pub readonly wake: Wake = Wake(),
+  pub hands: Hands = Hands(),
+  pub readonly last_reaction: Reaction? = none,
   last_pose: Pose,
   pub readonly ticks: Int = 0,
   // How far the picture is between the last tick and this one, from 0 to 1.
@@ -29,18 +34,27 @@ pub fn Tank.seconds(self) -> F64 { (F64(@ticks) + @blend) / F64(ticks_per_second
 pub fn Tank.pose(self) -> Pose { @last_pose.toward(@slug.body.pose, @blend) }
 
 pub fn Tank.advance(edit self, seconds: F64) {
-  @blend += seconds * F64(ticks_per_second)
-  while @blend >= 1.0 {
-    @blend -= 1.0
-    @tick()
-  }
-
+  due = @blend + seconds * F64(ticks_per_second)
+  for _ in 0..due.floor().to_int_clamped() { @tick() }
+  @blend = due - due.floor()
   @focus = @pose().position.mix(@focus, (-4.0 * seconds).exp())
 }
 
 fn Tank.tick(edit self) {
+  var reaching = @hands
+  touches = reaching.tick(aim => @spot_under(aim))
+  @hands = reaching
+
   @ticks += 1
   @last_pose = @slug.body.pose
-  _ = @slug.tick([])
+  reactions = @slug.tick(touches)
+  if reactions.last() is some(reaction) { @last_reaction = reaction }
   @wake.tick(@slug)
+}
+
+fn Tank.spot_under(self, aim: Aim) -> Spot? {
+  match aim {
+    :canvas(pixel, size) => Figure(self, size.x, size.y).spot_under(pixel)
+    :spot(spot) => spot
+  }
 }

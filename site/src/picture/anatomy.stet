@@ -43,8 +43,8 @@ fn trunk_point(along: F64, around: F64) -> Vector {
   // The back is domed, and the foot is nearly flat.
   thickness = if around < pi { 0.26 } else { 0.07 }
   vec3(
-    (shape.half_length + 0.07) * along.cos(),
-    (shape.half_width + 0.04) * girth * around.cos(),
+    (shape.half_length + 0.015) * along.cos(),
+    (shape.half_width + 0.012) * along.sin() * around.cos(),
     thickness * girth * around.sin(),
   )
 }
@@ -73,7 +73,7 @@ fn scatter_freckles() -> List<Freckle> {
 
 fn add_trunk(edit all: List<Piece>, figure: Figure) {
   // It darkens toward the crease where it meets the skirt.
-  corners = mesh.corners(figure, trunk, (around, _) => 0.3 * trunk_angle(around).sin().abs() - 0.2)
+  corners = mesh.corners(figure, trunk, (around, _) => 0.3 * trunk_angle(around).sin().abs() - 0.17)
   for facet in mesh.facets(corners, (_, _) => :flesh) {
     // The rest are on the far side.
     if facet.is_clockwise() { all.push(:facet(facet)) }

@@ -1,12 +1,15 @@
 // The animal's shape at one moment, as the camera sees it.
 import math { tau }
 import ../animal/body { Pose }
-import ../animal/ring
+import ../animal/ring { Spot }
 import ../animal/shape { Rib, Vector }
 import ../tank { Tank }
-import ./camera { Camera }
+import ./camera { Camera, Point }
 
 const frill_count = 23.0
+
+// A touch this near to a rib lands on it. That covers the back, and a little water round the edge.
+const touch_reach = 0.3
 
 pub data Figure { camera: Camera, pose: Pose, curls: List<F64> }
 
@@ -59,3 +62,21 @@ pub fn Pleat.point(self, fraction: F64) -> Vector {
 
 // Where the skirt's edge is on the canvas.
 pub fn Figure.edge(self, place: F64) -> Vector { @project(@pleat(place).point(1.0)) }
+
+// The spot whose rib is nearest to a pixel, or none if that's in open water.
+pub fn Figure.spot_under(self, pixel: Point) -> Spot? {
+  var nearest: Spot? = none
+  var least = touch_reach * @camera.scale()
+  for spot in 0..ring.size {
+    for step in 0..=10 {
+      point = shape.ribs[spot].point(@curls[spot], F64(step) / 10.0)
+      distance = (@project(point).xy() - pixel).length()
+      if distance < least {
+        nearest = spot
+        least = distance
+      }
+    }
+  }
+
+  nearest
+}

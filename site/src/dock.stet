@@ -1,0 +1,23 @@
+// The controls along the bottom.
+import icons { Icon }
+import ./aquarium
+import ./hands { Tool }
+
+table icon_of(tool: Tool) -> icons.Drawing {
+  :feather   => icons.feather
+  :fingertip => icons.pointer
+  :poke      => icons.zap
+}
+
+pub view Dock() {
+  <footer>
+    <div class="glass tools" role="group" aria-label="Touch it with">
+      for tool in Tool.all {
+        <button aria-pressed={aquarium.tool == tool} on.click={aquarium.pick(tool)}>
+          <Icon name={icon_of(tool)}/>
+          {tool.label}
+        </button>
+      }
+    </div>
+  </footer>
+}
