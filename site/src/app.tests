@@ -89,3 +89,16 @@ test "a touch that's interrupted stops stroking" {
   wait(1s)
   expect before != untouched and reaction(tab) == before
 }
+
+test "a spot that's stroked turns gold and stops flinching, and the rest stays ticklish" {
+  tab = open_aquarium()
+  expect tab.color_at(sea, 700.0, 490.0).g < 70
+  tab.point_at(sea, 700.0, 490.0)
+  tab.pointer_down()
+  wait(4s)
+  tab.pointer_up()
+  expect reaction(tab)[1..] == ["It's used to that here.", "Strength 30, where it could bear 60"]
+  expect tab.color_at(sea, 700.0, 490.0).g > 70
+  click_at(tab, sea, 580.0, 260.0)
+  expect reaction(tab)[1..] == ["That tickles! It flinched.", "Strength 30, where it could bear 15"]
+}

@@ -49,7 +49,7 @@ fn Tank.tick(edit self) {
   @last_pose = @slug.body.pose
   reactions = @slug.tick(touches)
   if reactions.last() is some(reaction) { @last_reaction = reaction }
-  @wake.tick(@slug)
+  @wake.tick(@slug, reactions)
 }
 
 fn Tank.spot_under(self, aim: Aim) -> Spot? {

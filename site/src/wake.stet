@@ -2,7 +2,7 @@
 import random
 import ./animal/ring { Spot }
 import ./animal/shape { Vector }
-import ./animal/slug { Slug }
+import ./animal/slug { Reaction, Slug }
 
 pub const glint_ticks = 50
 pub const flash_ticks = 16
@@ -10,8 +10,10 @@ pub const flash_ticks = 16
 // A speck of plankton, which lights up when the skirt pushes the water that it's in.
 pub data Glint { position: Vector, velocity: Vector, age: Int = 0 }
 
-// It marks where two pulses canceled.
-pub data Flash { spot: Spot, age: Int = 0 }
+pub type Cause = collision | caress | flinch
+
+// It marks where something has just happened on the edge.
+pub data Flash { spot: Spot, cause: Cause, age: Int = 0 }
 
 pub type Wake {
   pub readonly glints: List<Glint> = [],
@@ -21,7 +23,7 @@ pub type Wake {
 
 pub fn Wake.new() -> Wake { Wake {} }
 
-pub fn Wake.tick(edit self, slug: Slug) {
+pub fn Wake.tick(edit self, slug: Slug, reactions: [Reaction]) {
   for edit glint in @glints {
     glint.position += glint.velocity
     glint.velocity *= 0.95
@@ -31,7 +33,12 @@ pub fn Wake.tick(edit self, slug: Slug) {
   for edit flash in @flashes { flash.age += 1 }
   @glints.retain(glint => glint.age < glint_ticks)
   @flashes.retain(flash => flash.age < flash_ticks)
-  for spot in slug.nerves.collisions() { @flashes.push(Flash { spot }) }
+  for spot in slug.nerves.collisions() { @flashes.push(Flash { spot, cause: :collision }) }
+  for reaction in reactions {
+    cause = if reaction.flinched { Cause.flinch } else { Cause.caress }
+    @flashes.push(Flash { spot: reaction.touch.spot, cause })
+  }
+
   @stir(slug)
 }
 

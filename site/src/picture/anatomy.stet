@@ -4,17 +4,19 @@ import random
 import vectors { vec3 }
 import ../animal/ring
 import ../animal/shape { Vector }
+import ../animal/skin { Trust }
 import ./figure { Figure }
 import ./mesh { Piece, Strand }
 
-const pleat_count = 3 * ring.size
+const pleats_per_cell = 3
+const pleat_count = pleats_per_cell * ring.size
 
 // Where the skirt is cut into bands, from its root to its edge. The last band is the hem.
 const bands = [0.0, 0.46, 0.76, 0.94, 1.0]
 
-pub fn pieces(figure: Figure, seconds: F64) -> List<Piece> {
+pub fn pieces(figure: Figure, trust: [Trust], seconds: F64) -> List<Piece> {
   var all = List<Piece>()
-  add_skirt(edit all, figure)
+  add_skirt(edit all, figure, trust)
   add_trunk(edit all, figure)
   for side in [-1.0, 1.0] { add_horn(edit all, figure, side, seconds) }
   for plume in 0..7 {
@@ -24,15 +26,26 @@ pub fn pieces(figure: Figure, seconds: F64) -> List<Piece> {
   all
 }
 
-fn add_skirt(edit all: List<Piece>, figure: Figure) {
+fn add_skirt(edit all: List<Piece>, figure: Figure, trust: [Trust]) {
   rows = List.filled_by(pleat_count, number => {
-    pleat = figure.pleat(F64(number * ring.size) / F64(pleat_count))
+    pleat = figure.pleat(F64(number) / F64(pleats_per_cell))
     bands.map(fraction => pleat.point(fraction))
   })
 
   corners = mesh.corners(figure, rows, (_, band) => 0.42 * bands[band] - 0.22)
-  facets = mesh.facets(corners, (_, band) => if band == bands.size - 1 { :hem } else { :flesh })
+  facets = mesh.facets(corners, (number, band) => {
+    if band == bands.size - 1 { return :hem }
+    :flesh(gold_at(trust, number))
+  })
+
   for facet in facets { all.push(:facet(facet)) }
+}
+
+// A pleat's color is a blend of those of the cells on either side of it.
+fn gold_at(trust: [Trust], pleat: Int) -> mesh.Gold {
+  (spot, past) = (pleat / pleats_per_cell, pleat % pleats_per_cell)
+  blended = trust[spot] * (pleats_per_cell - past) + trust[ring.clockwise_of(spot)] * past
+  blended * mesh.full_gold / (skin.full_trust * pleats_per_cell)
 }
 
 // `along` is an angle from the head to the tail, and `around` one from the right side over the
@@ -74,7 +87,7 @@ fn scatter_freckles() -> List<Freckle> {
 fn add_trunk(edit all: List<Piece>, figure: Figure) {
   // It darkens toward the crease where it meets the skirt.
   corners = mesh.corners(figure, trunk, (around, _) => 0.3 * trunk_angle(around).sin().abs() - 0.17)
-  for facet in mesh.facets(corners, (_, _) => :flesh) {
+  for facet in mesh.facets(corners, (_, _) => :flesh(0)) {
     // The rest are on the far side.
     if facet.is_clockwise() { all.push(:facet(facet)) }
   }

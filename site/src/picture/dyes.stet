@@ -6,6 +6,7 @@ import ./mesh { Dye }
 type Color = vectors.Vec3<F64>
 
 const scarlet = [0x3c0418, 0x8f0a22, 0xe01a22, 0xff5a36, 0xffb08a]
+const gold = [0x6e2610, 0xc9660e, 0xffa81f, 0xffd257, 0xfff2b8]
 const ivory = [0xa5586c, 0xdd9c9e, 0xfbdccf, 0xfff6ea, 0xffffff]
 
 const shade_count = 64
@@ -29,15 +30,20 @@ pub fn Ramp.shade(self, tone: F64) -> Str {
   @shades[(tone * F64(shade_count)).to_int_clamped(0, shade_count - 1)]
 }
 
-pub type Dyes { flesh: Ramp, hem: Ramp }
+pub type Dyes { flesh: List<Ramp>, hem: Ramp }
 
 pub fn Dyes.new(pen: CanvasRenderingContext2D) -> Dyes {
-  Dyes { flesh: Ramp(pen, scarlet.map(from_hex)), hem: Ramp(pen, ivory.map(from_hex)) }
+  flesh = List.filled_by(mesh.full_gold + 1, level => {
+    share = F64(level) / F64(mesh.full_gold)
+    Ramp(pen, List.filled_by(gold.size, i => from_hex(scarlet[i]).mix(from_hex(gold[i]), share)))
+  })
+
+  Dyes { flesh, hem: Ramp(pen, ivory.map(from_hex)) }
 }
 
 pub fn Dyes.ramp(self, dye: Dye) -> read Ramp {
   match dye {
-    :flesh => @flesh
+    :flesh(level) => @flesh[level]
     :hem => @hem
   }
 }

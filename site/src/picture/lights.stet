@@ -87,19 +87,37 @@ fn paint_fiber(pen: CanvasRenderingContext2D, figure: Figure, spot: Spot, glow: 
 // `blend` is the part of a tick that has passed.
 pub fn paint_flashes(pen: CanvasRenderingContext2D, figure: Figure, flashes: [Flash], blend: F64) {
   scale = figure.camera.scale()
-  pen.fill_style = "#c9fbff"
   for flash in flashes {
     left = 1.0 - (F64(flash.age) + blend) / F64(wake.flash_ticks)
     center = figure.edge(F64(flash.spot))
-    radius = scale * 0.016 * left
-    for spark in 0..14 {
-      angle = tau * F64(spark) / 14.0
-      reach = scale * (1.0 - left * left) * (if spark % 2 == 0 { 0.34 } else { 0.22 })
-      pen.begin_path()
-      pen.arc(center.x + reach * angle.cos(), center.y + reach * angle.sin(), radius, 0, tau)
-      pen.fill()
+    pen.set_transform(scale, 0, 0, scale, center.x, center.y)
+    match flash.cause {
+      :collision => paint_sparks(pen, left)
+      :caress => paint_ripple(pen, left, 0.26, "#ffe29a")
+      :flinch => paint_ripple(pen, left, 0.55, "#ffb3a6")
     }
   }
+
+  pen.reset_transform()
+}
+
+// `left` is the share of the flash's life that's still to come.
+fn paint_sparks(pen: CanvasRenderingContext2D, left: F64) {
+  pen.fill_style = "#c9fbff"
+  for spark in 0..14 {
+    pen.rotate(2.4)
+    pen.begin_path()
+    pen.arc((1.0 - left * left) * (0.14 + 0.018 * F64(spark)), 0, 0.017 * left, 0, tau)
+    pen.fill()
+  }
+}
+
+fn paint_ripple(pen: CanvasRenderingContext2D, left: F64, radius: F64, color: Str) {
+  pen.stroke_style = color
+  pen.line_width = 0.0005 + 0.022 * left * left
+  pen.begin_path()
+  pen.arc(0, 0, radius * (1.0 - 0.9 * left * left), 0, tau)
+  pen.stroke()
 }
 
 pub fn paint_glints(pen: CanvasRenderingContext2D, camera: Camera, glints: [Glint], blend: F64) {

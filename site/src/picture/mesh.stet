@@ -6,7 +6,11 @@ import ./figure { Figure }
 // `tone` runs from 0 for deep shade to 1 for a highlight.
 pub data Corner { at: Vector, tone: F64 }
 
-pub type Dye = flesh | hem
+// Flesh turns from scarlet to gold where the animal is used to being stroked.
+pub const full_gold = 24
+
+pub type Gold = Int where 0 <= it <= full_gold
+pub type Dye = flesh(Gold) | hem
 
 pub data Facet { a: Corner, b: Corner, c: Corner, d: Corner, dye: Dye }
 

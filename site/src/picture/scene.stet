@@ -25,7 +25,8 @@ pub fn Painter.paint(self, tank: Tank) {
   camera = figure.camera
   @backdrop.paint(@pen, figure, tank.seconds())
   lights.paint_glints(@pen, camera, tank.wake.glints, tank.blend)
-  solids.paint(@pen, @dyes, anatomy.pieces(figure, tank.seconds()), camera.scale())
+  pieces = anatomy.pieces(figure, tank.slug.skin.trust, tank.seconds())
+  solids.paint(@pen, @dyes, pieces, camera.scale())
   lights.paint_nerves(@pen, @halo, figure, tank.slug.nerves)
   lights.paint_flashes(@pen, figure, tank.wake.flashes, tank.blend)
 }
