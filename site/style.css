@@ -68,6 +68,20 @@ aside h2 {
   text-transform: uppercase;
 }
 
+#dial {
+  display: block;
+  width: 100%;
+  height: auto;
+  margin-bottom: 0.4rem;
+  cursor: pointer;
+  touch-action: none;
+}
+
+#reaction {
+  padding-top: 0.9rem;
+  border-top: 1px solid #9be3ee24;
+}
+
 .verdict { font: italic 1.1rem/1.35 var(--font-heading) }
 
 .detail {

@@ -1,4 +1,5 @@
 import ./dock { Dock }
+import ./nerve_panel { NervePanel }
 import ./readout { Readout }
 import ./stage { Stage }
 
@@ -6,7 +7,7 @@ view Page() {
   <main class="dark">
     <Stage/>
     <header><h1>"The Ruffled Sea Slug"</h1></header>
-    <aside class="glass"><Readout/></aside>
+    <aside class="glass"><NervePanel/><Readout/></aside>
     <Dock/>
   </main>
 }

@@ -1,8 +1,9 @@
-import test_tabs { BrowserTab, css, open_tab, wait }
+import test_tabs { BrowserTab, TestColor, becomes_true, css, open_tab, wait }
 
 with test_tabs
 
 const sea = css("#sea")
+const dial = css("#dial")
 const untouched: List<Text> = ["Last touch", "Nothing has touched it yet."]
 
 // Every frame is painted in software, so there are few of them.
@@ -15,6 +16,20 @@ fn open_aquarium() -> BrowserTab {
 
 fn reaction(tab: BrowserTab) -> List<Text> { tab.texts(css("#reaction h2, #reaction p")) }
 
+fn nerves(tab: BrowserTab) -> List<Text> { tab.texts(css("#nerves p")) }
+
+// The pixel of the diagram that's toward a spot, at this share of its radius.
+fn dial_point(tab: BrowserTab, spot: Int, share: F64 = 0.78) -> (F64, F64) {
+  radius = tab.bounding_box(dial).width / 2.0
+  angle = F64(3 * spot).to_radians()
+  (radius * (1.0 + share * angle.sin()), radius * (1.0 - share * angle.cos()))
+}
+
+fn dial_color(tab: BrowserTab, spot: Int, share: F64 = 0.78) -> TestColor {
+  (x, y) = dial_point(tab, spot, share: share)
+  tab.color_at(dial, x, y)
+}
+
 fn click_at(tab: BrowserTab, target: Str, x: F64, y: F64) {
   tab.point_at(target, x, y)
   tab.pointer_down()
@@ -23,6 +38,7 @@ fn click_at(tab: BrowserTab, target: Str, x: F64, y: F64) {
 }
 
 test "a scarlet animal swims in the middle of blue water" {
+  set_time_limit(2m)
   tab = open_tab("/")
   wait(100ms)
   animal = tab.color_at(sea, 690.0, 460.0)
@@ -32,6 +48,7 @@ test "a scarlet animal swims in the middle of blue water" {
 }
 
 test "the sea floor slides by as it swims" {
+  set_time_limit(2m)
   tab = open_aquarium()
   before = List.filled_by(8, i => tab.color_at(sea, 200.0, 100.0 + 80.0 * F64(i)))
   wait(1s)
@@ -40,6 +57,7 @@ test "the sea floor slides by as it swims" {
 }
 
 test "hovering, a right click and a click in open water don't touch it" {
+  set_time_limit(2m)
   tab = open_aquarium()
   tab.point_at(sea, 730.0, 520.0)
   wait(200ms)
@@ -49,6 +67,7 @@ test "hovering, a right click and a click in open water don't touch it" {
 }
 
 test "each tool has its own strength, and the page says where it landed" {
+  set_time_limit(2m)
   tab = open_aquarium()
   tab.click("Feather")
   click_at(tab, sea, 400.0, 520.0)
@@ -70,6 +89,7 @@ test "each tool has its own strength, and the page says where it landed" {
 }
 
 test "scrubbing quickly with a fingertip is rough" {
+  set_time_limit(2m)
   tab = open_aquarium()
   tab.point_at(sea, 450.0, 500.0)
   tab.pointer_down()
@@ -80,6 +100,7 @@ test "scrubbing quickly with a fingertip is rough" {
 }
 
 test "a touch that's interrupted stops stroking" {
+  set_time_limit(2m)
   tab = open_aquarium()
   tab.finger_down(sea, 720.0, 520.0)
   tab.finger_down(sea, 400.0, 520.0, finger: 2)
@@ -91,6 +112,7 @@ test "a touch that's interrupted stops stroking" {
 }
 
 test "a spot that's stroked turns gold and stops flinching, and the rest stays ticklish" {
+  set_time_limit(2m)
   tab = open_aquarium()
   expect tab.color_at(sea, 700.0, 490.0).g < 70
   tab.point_at(sea, 700.0, 490.0)
@@ -101,4 +123,33 @@ test "a spot that's stroked turns gold and stops flinching, and the rest stays t
   expect tab.color_at(sea, 700.0, 490.0).g > 70
   click_at(tab, sea, 580.0, 260.0)
   expect reaction(tab)[1..] == ["That tickles! It flinched.", "Strength 30, where it could bear 15"]
+}
+
+test "the diagram can be stroked, and shows trust only there" {
+  set_time_limit(2m)
+  tab = open_aquarium()
+  (x, y) = dial_point(tab, 75)
+  tab.point_at(dial, x, y)
+  tab.pointer_down()
+  wait(2s)
+  tab.pointer_up()
+
+  // Nine touches came before the last, and each earned three points.
+  expect reaction(tab)
+    == ["Last touch: left hip", "It's used to that here.", "Strength 30, where it could bear 42"]
+  expect dial_color(tab, 75, share: 0.9) == TestColor { r: 255, g: 201, b: 77, a: 255 }
+  expect dial_color(tab, 75, share: 0.98).a == 0 and dial_color(tab, 45, share: 0.9).a == 0
+}
+
+test "it can be set twirling, and calmed, even by a double click" {
+  set_time_limit(2m)
+  tab = open_aquarium()
+  expect nerves(tab) == ["Every pulse meets another.", "They cancel in pairs."]
+  tab.double_click("Twirl it")
+  wait(2.4s)
+  expect nerves(tab) == ["2 pulses are circling.", "Clockwise, for 0:02"]
+  tab.double_click("Calm it")
+  expect tab.is_visible("Calming…")
+  expect becomes_true(8s, () => tab.is_visible("Twirl it"))
+  expect nerves(tab) == ["Every pulse meets another.", "They cancel in pairs."]
 }

@@ -19,5 +19,16 @@ pub view Dock() {
         </button>
       }
     </div>
+    <div class="glass">
+      <button class="twirl" on.click={aquarium.twirl_or_calm()}>
+        if aquarium.is_circling {
+          <Icon name={icons.wind}/>
+          if aquarium.is_calming { "Calming…" } else { "Calm it" }
+        } else {
+          <Icon name={icons.refresh_cw}/>
+          "Twirl it"
+        }
+      </button>
+    </div>
   </footer>
 }

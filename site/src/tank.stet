@@ -1,18 +1,24 @@
 // The animal and its surroundings. Frames come at any rate, and this turns them into whole ticks.
 import ./animal/body { Pose }
+import ./animal/cell
 import ./animal/pacemaker { ticks_per_second }
 import ./animal/ring { Spot }
 import ./animal/shape { Vector }
+import ./animal/skin { Touch }
 import ./animal/slug { Reaction, Slug }
-import ./hands { Aim, Hands }
+import ./hands { Aim, Hands, Tool }
 import ./picture/figure { Figure }
 import ./wake { Wake }
+
+// `surplus` is how many pulses have no partner to cancel with. It's negative for counterclockwise.
+pub data Circling { surplus: Int, seconds: Int }
 
 pub type Tank {
   pub readonly slug: Slug,
   pub readonly wake: Wake = Wake(),
   pub hands: Hands = Hands(),
   pub readonly last_reaction: Reaction? = none,
+  wants_twirl: Bool = false,
   last_pose: Pose,
   pub readonly ticks: Int = 0,
   // How far the picture is between the last tick and this one, from 0 to 1.
@@ -33,6 +39,19 @@ pub fn Tank.seconds(self) -> F64 { (F64(@ticks) + @blend) / F64(ticks_per_second
 
 pub fn Tank.pose(self) -> Pose { @last_pose.toward(@slug.body.pose, @blend) }
 
+// A pulse that's about to die against a resting cell is gone within one rest, and doesn't count.
+pub fn Tank.circling(self) -> Circling? {
+  lasted = @slug.pacemaker.circling_ticks
+  surplus = @slug.nerves.pulses().surplus()
+  if lasted <= cell.rest_ticks or surplus == 0 { return none }
+  Circling { surplus, seconds: lasted / ticks_per_second }
+}
+
+// Starts pulses circling as a person could, by touches of a feather that are timed just right.
+pub fn Tank.twirl(edit self) { @wants_twirl = true }
+
+pub fn Tank.calm(edit self) { @slug.calm() }
+
 pub fn Tank.advance(edit self, seconds: F64) {
   due = @blend + seconds * F64(ticks_per_second)
   for _ in 0..due.floor().to_int_clamped() { @tick() }
@@ -42,7 +61,7 @@ pub fn Tank.advance(edit self, seconds: F64) {
 
 fn Tank.tick(edit self) {
   var reaching = @hands
-  touches = reaching.tick(aim => @spot_under(aim))
+  touches = reaching.tick(aim => @spot_under(aim)) + @twirling_touches()
   @hands = reaching
 
   @ticks += 1
@@ -57,4 +76,12 @@ fn Tank.spot_under(self, aim: Aim) -> Spot? {
     :canvas(pixel, size) => Figure(self, size.x, size.y).spot_under(pixel)
     :spot(spot) => spot
   }
+}
+
+fn Tank.twirling_touches(edit self) -> List<Touch> {
+  if @slug.nerves.pulses().surplus() != 0 { @wants_twirl = false }
+
+  // Until the head has finished calming, it would stop the new pulses too.
+  if not @wants_twirl or @slug.pacemaker.is_calming { return [] }
+  @slug.nerves.clockwise_openings().map(spot => Touch { spot, strength: Tool.feather.lightest })
 }

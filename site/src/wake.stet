@@ -6,6 +6,7 @@ import ./animal/slug { Reaction, Slug }
 
 pub const glint_ticks = 50
 pub const flash_ticks = 16
+pub const remembered_ticks = 72
 
 // A speck of plankton, which lights up when the skirt pushes the water that it's in.
 pub data Glint { position: Vector, velocity: Vector, age: Int = 0 }
@@ -18,6 +19,8 @@ pub data Flash { spot: Spot, cause: Cause, age: Int = 0 }
 pub type Wake {
   pub readonly glints: List<Glint> = [],
   pub readonly flashes: List<Flash> = [],
+  // The cells that fired on each of the latest ticks, with the newest first.
+  pub readonly firings: List<List<Spot>> = [],
   rng: random.Rng = random.new(1),
 }
 
@@ -39,6 +42,8 @@ pub fn Wake.tick(edit self, slug: Slug, reactions: [Reaction]) {
     @flashes.push(Flash { spot: reaction.touch.spot, cause })
   }
 
+  @firings.insert(0, slug.nerves.firing_spots())
+  @firings.truncate(remembered_ticks)
   @stir(slug)
 }
 

@@ -2,6 +2,7 @@
 import ./animal/ring { Spot }
 import ./animal/skin
 import ./animal/slug { Reaction }
+import ./tank { Circling }
 
 pub table place(spot: Spot) -> Str {
   8..=22   => "right shoulder"
@@ -27,4 +28,15 @@ pub fn verdict(reaction: Reaction) -> Str {
   } else {
     "Too light to startle it."
   }
+}
+
+pub fn pulses(circling: Circling?) -> Text {
+  Circling { surplus, .. } = circling else return "Every pulse meets another."
+  "{surplus.abs().with_noun("pulse is", "pulses are")} circling."
+}
+
+pub fn timing(circling: Circling?) -> Text {
+  Circling { surplus, seconds } = circling else return "They cancel in pairs."
+  way = if surplus > 0 { "Clockwise" } else { "Counterclockwise" }
+  "{way}, for {seconds / 60}:{(seconds % 60).zero_pad(2)}"
 }

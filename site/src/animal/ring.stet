@@ -7,7 +7,7 @@ pub const size = 120
 pub type Spot = Int where 0 <= it < size
 
 pub const head: Spot = 0
-pub const tail: Spot = size / 2
+const all_spots = List.filled_by(size, spot => Spot(spot))
 
 pub fn clockwise_of(spot: Spot) -> Spot {
   if spot == size - 1 { 0 } else { spot + 1 }
@@ -36,6 +36,8 @@ pub fn Ring.is_ready(self, spot: Spot) -> Bool { @cells[spot] == :ready }
 pub fn Ring.has_firing_neighbor(self, spot: Spot) -> Bool {
   @is_firing(clockwise_of(spot)) or @is_firing(counterclockwise_of(spot))
 }
+
+pub fn Ring.firing_spots(self) -> List<Spot> { all_spots.filter(spot => @is_firing(spot)) }
 
 // Moves every pulse on by one cell.
 pub fn Ring.tick(edit self) {
@@ -81,8 +83,7 @@ pub fn Ring.pulses_from(self, spot: Spot) -> Pulses {
 
 pub fn Ring.pulses(self) -> Pulses {
   var total = Pulses {}
-  for spot in 0..size {
-    if not @is_firing(spot) { continue }
+  for spot in @firing_spots() {
     leaving = @pulses_from(spot)
     total.clockwise += leaving.clockwise
     total.counterclockwise += leaving.counterclockwise
@@ -104,6 +105,18 @@ pub fn Ring.collisions(self) -> List<Spot> {
   }
 
   spots
+}
+
+// The spots where a touch at the next tick would send a pulse clockwise only. Each is at the very
+// end of a counterclockwise pulse's wake.
+pub fn Ring.clockwise_openings(self) -> List<Spot> {
+  all_spots.filter(spot => {
+    ahead = clockwise_of(spot)
+    @cells[spot] == :resting(1)
+      and @cells[counterclockwise_of(spot)] == :resting(2)
+      and @is_ready(ahead)
+      and not @has_firing_neighbor(ahead)
+  })
 }
 
 // The ring holds just one clockwise pulse, at `front`, with its wake of resting cells behind it.

@@ -4,17 +4,13 @@ fn run(edit ring: Ring, ticks: Int) {
   for _ in 0..ticks { ring.tick() }
 }
 
-fn firing_spots(ring: Ring) -> List<Int> {
-  List.filled_by(size, spot => spot).filter(spot => ring.is_firing(spot))
-}
-
 expect distance(2, 118) == 4 and distance(10, 70) == 60
 
 test "a fired cell sends a pulse each way, at one cell a tick" {
   var ring = Ring()
   ring.excite(2)
   run(edit ring, 5)
-  expect firing_spots(ring) == [7, 117]
+  expect ring.firing_spots() == [7, 117]
   expect ring.pulses() == Pulses { clockwise: 1, counterclockwise: 1 }
 }
 
@@ -48,5 +44,5 @@ test "a cell fired just behind a wake sends one pulse, which is left over and ci
   ring.excite(30 - cell.rest_ticks - 1)
   run(edit ring, 20 * size)
   expect ring.pulses() == Pulses { counterclockwise: 1 }
-  expect firing_spots(ring) == [20]
+  expect ring.firing_spots() == [20]
 }

@@ -1,0 +1,51 @@
+// The diagram of the nerve ring, which can be touched just as the animal can.
+import browser
+import vectors { vec2 }
+import ./aquarium
+import ./hands { Aim }
+import ./picture/dial
+import ./words
+
+// The diagram is about this many of the sea's units wide, for judging the speed of a stroke.
+const units_across = 3.0
+
+pub view NervePanel() {
+  live summary = words.pulses(aquarium.tank.circling())
+  live detail = words.timing(aquarium.tank.circling())
+
+  <section id="nerves" aria-label="The nerve ring">
+    <canvas
+      id="dial"
+      width="440"
+      height="440"
+      role="img"
+      aria-label="A diagram of the nerve ring, with the head at the top"
+      on.pointerdown={if event.button == 0 { aquarium.press(event.id, aim_of(event)) }}
+      on.pointermove={aquarium.move(event.id, aim_of(event), distance_moved(event))}
+      on.pointerup={aquarium.lift(event.id)}
+      on.pointercancel={aquarium.lift(event.id)}
+      on.mount={await animate(element)}
+    ></canvas>
+    <div>
+      <h2>"Nerve ring, head at top"</h2>
+      <p class="verdict">{@summary}</p>
+      <p class="detail">{@detail}</p>
+    </div>
+  </section>
+}
+
+fn aim_of(event: PointerEvent) -> Aim {
+  :spot(dial.spot_toward(vec2(event.x - event.width / 2.0, event.y - event.height / 2.0)))
+}
+
+fn distance_moved(event: PointerEvent) -> F64 {
+  event.dx.hypot(event.dy) / event.width * units_across
+}
+
+fn animate(canvas: HTMLCanvasElement) {
+  pen = canvas.get_context("2d") else return
+  loop {
+    dial.paint(pen, aquarium.tank)
+    _ = await Window.next_frame()
+  }
+}
