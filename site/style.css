@@ -43,6 +43,14 @@ h1 {
   font-weight: 400;
 }
 
+#hint {
+  max-width: 17.5rem;
+  margin-top: 0.5rem;
+  color: #c4e4e6;
+  font-size: 1rem;
+  line-height: 1.45;
+}
+
 .glass {
   border: 1px solid #9be3ee24;
   border-radius: 1.25rem;
@@ -81,6 +89,8 @@ aside h2 {
   padding-top: 0.9rem;
   border-top: 1px solid #9be3ee24;
 }
+
+aside p { margin: 0.2rem 0 0 }
 
 .verdict { font: italic 1.1rem/1.35 var(--font-heading) }
 
@@ -138,7 +148,7 @@ footer .glass {
   pointer-events: auto;
 }
 
-footer button {
+.glass > button {
   height: 2.5rem;
   padding: 0 0.9rem;
   border: none;
@@ -148,9 +158,51 @@ footer button {
   color: inherit;
 }
 
-footer button:hover:enabled { background: #ffffff1a }
+.glass > button:hover:enabled { background: #ffffff1a }
 
-footer button[aria-pressed="true"]:enabled {
+.glass > button[aria-pressed="true"]:enabled {
   background: #d9f5f4;
   color: #06283a;
 }
+
+.twirl { min-width: 7.25rem }
+
+/* The field notes */
+
+.toasts { --toasts-inset: auto 1.5rem 5.5rem auto }
+
+dialog, .toast {
+  border-color: #9be3ee33;
+  background: #06212f;
+}
+
+dialog {
+  width: min(40rem, 100vw - 1.5rem);
+  max-width: none;
+  -webkit-user-select: text;
+  user-select: text;
+}
+
+dialog h2 { font: italic 1.6rem var(--font-heading) }
+
+.notes {
+  display: grid;
+  gap: 0.7rem;
+  padding: 0;
+}
+
+.notes li {
+  display: grid;
+  grid-template-columns: 1.75rem 1fr;
+  margin: 0;
+  color: var(--quiet);
+}
+
+.notes h3 {
+  color: white;
+  font: italic 1.1rem/1.3 var(--font-heading);
+}
+
+.notes p { grid-column: 2 }
+
+.notes .found :is(span, h3) { color: var(--trust) }

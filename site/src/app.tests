@@ -153,3 +153,19 @@ test "it can be set twirling, and calmed, even by a double click" {
   expect becomes_true(8s, () => tab.is_visible("Twirl it"))
   expect nerves(tab) == ["Every pulse meets another.", "They cancel in pairs."]
 }
+
+test "a discovery is announced and noted, and the hint moves on" {
+  set_time_limit(2m)
+  tab = open_aquarium()
+  expect tab.texts(css("#hint")) == ["Touch its skirt with a fingertip, and watch the pulses run."]
+  expect tab.is_visible("Notes 0/7")
+  click_at(tab, sea, 720.0, 520.0)
+  lesson = "It flinches when a touch is stronger than that spot can bear."
+  expect tab.has_text(css(".toast"), "Ticklish. {lesson}")
+  expect tab.texts(css("#hint")) == ["Press and stroke one spot slowly, until it stops flinching."]
+  tab.click("Notes 1/7")
+  expect tab.texts(css(".notes .found")) == ["Ticklish {lesson}"]
+  expect tab.count(css(".notes li")) == 7
+  tab.click("Close")
+  expect tab.count(css(".notes li")) == 0
+}

@@ -1,6 +1,7 @@
 // The controls along the bottom.
 import icons { Icon }
 import ./aquarium
+import ./field_notes { FieldNotes }
 import ./hands { Tool }
 
 table icon_of(tool: Tool) -> icons.Drawing {
@@ -29,6 +30,7 @@ pub view Dock() {
           "Twirl it"
         }
       </button>
+      <FieldNotes/>
     </div>
   </footer>
 }

@@ -7,6 +7,7 @@ import ./animal/shape { Vector }
 import ./animal/skin { Touch }
 import ./animal/slug { Reaction, Slug }
 import ./hands { Aim, Hands, Tool }
+import ./journal { Journal }
 import ./picture/figure { Figure }
 import ./wake { Wake }
 
@@ -16,6 +17,7 @@ pub data Circling { surplus: Int, seconds: Int }
 pub type Tank {
   pub readonly slug: Slug,
   pub readonly wake: Wake = Wake(),
+  pub readonly journal: Journal = Journal(),
   pub hands: Hands = Hands(),
   pub readonly last_reaction: Reaction? = none,
   wants_twirl: Bool = false,
@@ -68,6 +70,7 @@ fn Tank.tick(edit self) {
   @last_pose = @slug.body.pose
   reactions = @slug.tick(touches)
   if reactions.last() is some(reaction) { @last_reaction = reaction }
+  @journal.observe(@slug, reactions)
   @wake.tick(@slug, reactions)
 }
 

@@ -7,7 +7,7 @@ pub const size = 120
 pub type Spot = Int where 0 <= it < size
 
 pub const head: Spot = 0
-const all_spots = List.filled_by(size, spot => Spot(spot))
+pub const all_spots = List.filled_by(size, spot => Spot(spot))
 
 pub fn clockwise_of(spot: Spot) -> Spot {
   if spot == size - 1 { 0 } else { spot + 1 }
