@@ -165,6 +165,11 @@ footer .glass {
   color: #06283a;
 }
 
+.glass > .toggle {
+  width: 2.5rem;
+  padding: 0;
+}
+
 .twirl { min-width: 7.25rem }
 
 /* The field notes */

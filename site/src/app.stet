@@ -1,16 +1,19 @@
 import widgets/toasts
+import widgets/tooltips
 import ./dock { Dock }
 import ./field_notes { Hint }
+import ./keys
 import ./nerve_panel { NervePanel }
 import ./readout { Readout }
 import ./stage { Stage }
 
 view Page() {
-  <main class="dark">
+  <main class="dark" on.keydown={keys.press(event)}>
     <Stage/>
     <header><h1>"The Ruffled Sea Slug"</h1><Hint/></header>
     <aside class="glass"><NervePanel/><Readout/></aside>
     <Dock/>
     <toasts.ToastList/>
+    <tooltips.Tooltips/>
   </main>
 }

@@ -1,4 +1,6 @@
-import test_tabs { BrowserTab, TestColor, becomes_true, css, open_tab, wait }
+import test_tabs { BrowserTab, TestColor, becomes_true, css, open_blank_tab, open_tab, wait }
+import ./picture/figure { Figure }
+import ./tank { Tank }
 
 with test_tabs
 
@@ -168,4 +170,68 @@ test "a discovery is announced and noted, and the hint moves on" {
   expect tab.count(css(".notes li")) == 7
   tab.click("Close")
   expect tab.count(css(".notes li")) == 0
+}
+
+test "the keyboard can aim past the head, choose a tool and touch" {
+  set_time_limit(2m)
+  tab = open_aquarium()
+  for key in ["right", "left", "left", "left", "1", "t"] { tab.press(key) }
+  wait(600ms)
+  expect reaction(tab) == [
+    "Last touch: left shoulder",
+    "Too light to startle it.",
+    "Strength 5, where it could bear 15",
+  ]
+  expect tab.attribute("Feather", "aria-pressed") == "true"
+}
+
+test "a pause stops its time, slow motion quarters it, and a touch ends a pause" {
+  set_time_limit(2m)
+  tab = open_aquarium()
+  tab.press("c")
+  wait(1.6s)
+  tab.click("Pause")
+  wait(2s)
+  expect nerves(tab)[1] == "Clockwise, for 0:01"
+  tab.click("Slow motion")
+  tab.press("p")
+  wait(4s)
+  expect nerves(tab)[1] == "Clockwise, for 0:02"
+  tab.press("p")
+  click_at(tab, sea, 640.0, 400.0)
+  expect tab.attribute("Pause", "aria-pressed") == "false" and reaction(tab) != untouched
+}
+
+test "slow motion doesn't make a stroke rougher" {
+  set_time_limit(2m)
+  tab = open_aquarium()
+  tab.press("s")
+  tab.point_at(sea, 650.0, 500.0)
+  tab.pointer_down()
+  for step in 0..11 {
+    tab.point_at(sea, if step % 2 == 0 { 722.0 } else { 650.0 }, 500.0)
+    wait(200ms)
+  }
+
+  // That's 360 pixels a second, or 1.75 units, and each unit adds 3.75 to a fingertip's 30.
+  expect reaction(tab)[2].starts_with("Strength 36,")
+}
+
+test "with reduced motion it opens paused, and both pictures show the pulses where they are" {
+  set_time_limit(2m)
+  tab = open_blank_tab()
+  tab.set_reduced_motion(true)
+  tab.visit("/")
+  wait(100ms)
+
+  // It opens 89 ticks after the first beat, which is 41 after the third and 17 after the fourth.
+  figure = Figure(Tank(), 1280.0, 800.0)
+  for spot in [17, 41, 79, 103] {
+    expect dial_color(tab, spot) == TestColor { r: 255, g: 255, b: 255, a: 255 }
+    at = figure.edge(F64(spot))
+    expect tab.color_at(sea, at.x, at.y) == TestColor { r: 242, g: 255, b: 255, a: 255 }
+  }
+
+  for resting in [8, 16, 104, 112] { expect dial_color(tab, resting).b > 150 }
+  for ready in [7, 18, 102, 113] { expect dial_color(tab, ready).b < 110 }
 }

@@ -1,27 +1,60 @@
 // The page's state, and all that can change it.
+import ./animal/ring { Spot }
 import ./hands { Aim, Hands, Tool }
 import ./tank { Tank }
 
+// No pointer has this id.
+const keyboard = -2
+
 pub var tank = Tank()
 pub var tool = Tool.fingertip
+pub var is_slow = false
+pub var is_paused = Window.matches_media("(prefers-reduced-motion: reduce)")
+
+// The spot that the keyboard is aiming at, while the keyboard is in use.
+pub var marker: Spot? = none
 
 pub live is_circling = @tank.circling() is not none
 pub live is_calming = @is_circling and @tank.slug.pacemaker.is_calming
 
+// How many of the animal's seconds pass in one of ours.
+live pace = if @is_paused { 0.0 } else if @is_slow { 0.25 } else { 1.0 }
+
 // A hidden tab gets no frames, so a long gap counts as a short one.
-pub fn pass_time(seconds: F64) { @tank.advance(min(seconds, 0.25)) }
+pub fn pass_time(seconds: F64) { @tank.advance(min(seconds, 0.25) * @pace) }
+
+pub fn toggle_slow() { @is_slow = not @is_slow }
+
+pub fn toggle_pause() { @is_paused = not @is_paused }
 
 pub fn pick(choice: Tool) { @tool = choice }
 
 pub fn twirl_or_calm() {
+  @is_paused = false
   if @is_circling { @tank.calm() } else { @tank.twirl() }
 }
 
-pub fn press(id: Int, aim: Aim) { @tank.hands.press(id, @tool, aim) }
+pub fn press(id: Int, aim: Aim) {
+  @is_paused = false
+  if id != keyboard { @marker = none }
+  @tank.hands.press(id, @tool, aim)
+}
 
-pub fn move(id: Int, aim: Aim, distance: F64) { @tank.hands.move(id, aim, distance) }
+// The distance is scaled by the pace, or slow motion would make every stroke seem rough.
+pub fn move(id: Int, aim: Aim, distance: F64) { @tank.hands.move(id, aim, distance * @pace) }
 
 pub fn lift(id: Int) { @tank.hands.lift(id) }
+
+pub fn move_marker(steps: Int) {
+  @marker = ((@marker else ring.head) + steps).floor_mod(ring.size)
+}
+
+pub fn touch_marker() {
+  spot = @marker else ring.head
+  @marker = spot
+  press(keyboard, :spot(spot))
+  lift(keyboard)
+}
 
 // A button that's let go in another window is never reported.
 task let_go_on_leaving {

@@ -30,7 +30,32 @@ pub view Dock() {
           "Twirl it"
         }
       </button>
+      <Toggle
+        label="Slow motion"
+        icon={icons.snail}
+        is_on={aquarium.is_slow}
+        on.flip={aquarium.toggle_slow()}
+      />
+      <Toggle
+        label="Pause"
+        icon={icons.pause}
+        is_on={aquarium.is_paused}
+        on.flip={aquarium.toggle_pause()}
+      />
       <FieldNotes/>
     </div>
   </footer>
+}
+
+view Toggle(label: Str, icon: icons.Drawing, is_on: Bool, on.flip) {
+  <button
+    class="toggle"
+    aria-label={label}
+    aria-pressed={is_on}
+    data-tip={label}
+    data-tip-side="top"
+    on.click={on.flip()}
+  >
+    <Icon name={icon}/>
+  </button>
 }

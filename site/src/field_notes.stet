@@ -7,6 +7,7 @@ import ./animal/pacemaker
 import ./animal/ring
 import ./aquarium
 import ./journal { Note }
+import ./keys { KeyList }
 
 live found = aquarium.tank.journal.notes
 
@@ -52,6 +53,7 @@ pub view FieldNotes() {
       <ul class="notes">
         for note in Note.all { <Entry note={note} is_found={@found.has(note)}/> }
       </ul>
+      <KeyList/>
     </dialog.Dialog>
   }
 }

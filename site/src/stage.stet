@@ -39,7 +39,7 @@ fn animate(canvas: HTMLCanvasElement) {
   var last_frame = await Window.next_frame()
   loop {
     fit_to_window(canvas)
-    painter.paint(aquarium.tank)
+    painter.paint(aquarium.tank, aquarium.marker)
     now = await Window.next_frame()
     aquarium.pass_time((now - last_frame) / 1000.0)
     last_frame = now

@@ -136,3 +136,13 @@ pub fn paint_glints(pen: CanvasRenderingContext2D, camera: Camera, glints: [Glin
 
   pen.global_alpha = 1
 }
+
+// Shows where the keyboard is aiming.
+pub fn paint_marker(pen: CanvasRenderingContext2D, figure: Figure, spot: Spot) {
+  at = figure.edge(F64(spot))
+  pen.stroke_style = "#ffffff"
+  pen.line_width = figure.camera.scale() * 0.016
+  pen.begin_path()
+  pen.arc(at.x, at.y, figure.camera.scale() * 0.13, 0, tau)
+  pen.stroke()
+}

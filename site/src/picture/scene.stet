@@ -1,5 +1,6 @@
 // Paints one frame, from the sea floor up.
 import browser
+import ../animal/ring { Spot }
 import ../tank { Tank }
 import ./anatomy
 import ./figure { Figure }
@@ -20,7 +21,7 @@ pub fn Painter.new(pen: CanvasRenderingContext2D) -> Painter {
   Painter { pen, dyes: Dyes(pen), backdrop: Backdrop(), halo: lights.make_halo(pen) }
 }
 
-pub fn Painter.paint(self, tank: Tank) {
+pub fn Painter.paint(self, tank: Tank, marker: Spot?) {
   figure = Figure(tank, F64(@pen.canvas.width), F64(@pen.canvas.height))
   camera = figure.camera
   @backdrop.paint(@pen, figure, tank.seconds())
@@ -29,4 +30,5 @@ pub fn Painter.paint(self, tank: Tank) {
   solids.paint(@pen, @dyes, pieces, camera.scale())
   lights.paint_nerves(@pen, @halo, figure, tank.slug.nerves)
   lights.paint_flashes(@pen, figure, tank.wake.flashes, tank.blend)
+  if marker is some(spot) { lights.paint_marker(@pen, figure, spot) }
 }
