@@ -235,3 +235,14 @@ test "with reduced motion it opens paused, and both pictures show the pulses whe
   for resting in [8, 16, 104, 112] { expect dial_color(tab, resting).b > 150 }
   for ready in [7, 18, 102, 113] { expect dial_color(tab, ready).b < 110 }
 }
+
+test "the chimes are off until they're asked for, and play without a fault" {
+  set_time_limit(2m)
+  tab = open_aquarium()
+  expect tab.attribute("Chimes", "aria-pressed") == "false"
+  tab.click("Chimes")
+  wait(2s)
+  expect tab.attribute("Chimes", "aria-pressed") == "true"
+  tab.click("Chimes")
+  expect tab.attribute("Chimes", "aria-pressed") == "false"
+}

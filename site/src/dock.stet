@@ -1,6 +1,7 @@
 // The controls along the bottom.
 import icons { Icon }
 import ./aquarium
+import ./chimes
 import ./field_notes { FieldNotes }
 import ./hands { Tool }
 
@@ -42,6 +43,7 @@ pub view Dock() {
         is_on={aquarium.is_paused}
         on.flip={aquarium.toggle_pause()}
       />
+      <Toggle label="Chimes" icon={icons.music} is_on={chimes.is_on} on.flip={chimes.toggle()}/>
       <FieldNotes/>
     </div>
   </footer>
