@@ -204,10 +204,99 @@ dialog h2 { font: italic 1.6rem var(--font-heading) }
 }
 
 .notes h3 {
+  margin: 0;
   color: white;
   font: italic 1.1rem/1.3 var(--font-heading);
 }
 
-.notes p { grid-column: 2 }
+.notes p {
+  grid-column: 2;
+  margin: 0;
+}
 
 .notes .found :is(span, h3) { color: var(--trust) }
+
+@media (max-width: 75rem) {
+  aside {
+    right: 0.75rem;
+    width: 12.5rem;
+    padding: 0.75rem;
+  }
+
+  .verdict { font-size: 0.95rem }
+}
+
+/* In a tall window, the instruments lie in a strip above the controls. */
+
+@media (max-aspect-ratio: 1/1) {
+  aside {
+    inset: auto 0.75rem 5.25rem;
+    grid-template-columns: 5.75rem 1fr;
+    gap: 0.3rem 0.75rem;
+    align-items: center;
+    width: auto;
+    max-width: 26rem;
+    margin: auto;
+    padding: 0.5rem 0.9rem 0.5rem 0.5rem;
+  }
+
+  #nerves { display: contents }
+
+  #dial {
+    grid-row: span 2;
+    margin: 0;
+  }
+
+  #hint { max-width: none }
+
+  .toasts { --toasts-inset: 6.25rem 0.5rem auto auto }
+}
+
+@media (max-aspect-ratio: 1/1), (max-height: 36rem) {
+  aside h2, #nerves .detail { display: none }
+
+  #reaction {
+    min-height: 4.4rem;
+    padding-top: 0.2rem;
+  }
+
+  .verdict { font-size: 0.95rem }
+}
+
+@media (max-width: 46rem), (max-height: 36rem) {
+  main > header { inset: 0.9rem 1rem auto }
+
+  h1 { font-size: 1.5rem }
+
+  #hint { font-size: 0.9rem }
+
+  main > footer { bottom: 0.6rem }
+
+  .glass > button { padding: 0 0.6rem }
+
+  .twirl { min-width: 6rem }
+}
+
+@media (max-width: 46rem) and (max-aspect-ratio: 1/1) {
+  aside { bottom: 7.9rem }
+}
+
+@media (max-height: 36rem) and (min-aspect-ratio: 1/1) {
+  #hint { max-width: 12rem }
+
+  aside {
+    inset: 0.6rem 0.6rem auto auto;
+    gap: 0.3rem;
+    width: 12.5rem;
+    padding: 0.4rem 0.7rem 0.6rem;
+  }
+
+  #dial {
+    width: 7.5rem;
+    margin: auto;
+  }
+
+  .toasts { --toasts-inset: auto auto 4rem 0.5rem }
+
+  .toast { max-width: 14rem }
+}

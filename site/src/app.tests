@@ -246,3 +246,20 @@ test "the chimes are off until they're asked for, and play without a fault" {
   tab.click("Chimes")
   expect tab.attribute("Chimes", "aria-pressed") == "false"
 }
+
+test "on a phone, the panels fit and leave the animal free to be tapped" {
+  set_time_limit(2m)
+  tab = open_aquarium()
+  (width, height) = each((390, 800), (360, 660), (844, 390))
+  tab.resize(width, height)
+  wait(200ms)
+  tab.tap(sea)
+  wait(200ms)
+  expect tab.is_visible("That tickles! It flinched.")
+  boxes = tab.bounding_boxes(css(".glass, #hint"))
+  for i, box in boxes {
+    expect box.x >= 0.0 and box.x + box.width <= F64(width)
+    expect box.y >= 0.0 and box.y + box.height <= F64(height)
+    expect not boxes[..i].any(other => other.overlaps(box))
+  }
+}
