@@ -48,7 +48,7 @@ pub fn Ring.tick(edit self) {
   // No pulse comes from nowhere.
   claim if not (old @cells).has(:firing) { not @cells.has(:firing) }
 
-  // A pulse that has nothing to meet goes on circling.
+  // A clockwise pulse that has nothing to meet goes on circling.
   claim every front in 0..size {
     if has_lone_pulse(old self, front) { has_lone_pulse(self, clockwise_of(front)) }
   }

@@ -43,8 +43,11 @@ pub fn Slug.tick(edit self, touches: [Touch]) -> List<Reaction> {
   claim if @skirt.is_still() and (old @body).is_at_rest() { identical(@body, old @body) }
 
   // Every touch is felt, and leaves its cell firing unless that was resting.
-  claim result.size == touches.size
+  claim result.map(reaction => reaction.touch) == touches
   claim every touch in touches { not @nerves.is_ready(touch.spot) }
+  claim every reaction in result {
+    reaction.flinched == (reaction.touch.strength > reaction.tolerance)
+  }
 
   @nerves.tick()
   @skin.tick()

@@ -83,3 +83,21 @@ test "however it's handled, no cell fires twice in ten ticks and the body stays 
 
   expect slug.body.pose.position.is_finite() and slug.body.pose.skyward().is_finite()
 }
+
+// A bunch of circling pulses paddles on one side at a time, so it may bank until it's calmed.
+test "after any handling it turns right side up, and swims level once it's calm" (
+  steps: List<(Touch, u8)>,
+) {
+  set_time_limit(2m)
+  var slug = Slug()
+  for (touch, ticks) in steps {
+    _ = slug.tick([touch])
+    swim(edit slug, ticks % 32)
+  }
+
+  swim(edit slug, 900)
+  expect slug.body.pose.skyward().z > 0.0
+  slug.calm()
+  swim(edit slug, 900)
+  expect slug.body.pose.skyward().z > 0.95
+}
