@@ -6,6 +6,7 @@ with test_tabs
 
 const sea = css("#sea")
 const dial = css("#dial")
+const white = TestColor { r: 255, g: 255, b: 255, a: 255 }
 const untouched: List<Text> = ["Last touch", "Nothing has touched it yet."]
 
 // Every frame is painted in software, so there are few of them.
@@ -13,6 +14,14 @@ fn open_aquarium() -> BrowserTab {
   tab = open_tab("/")
   tab.set_frame_rate(5)
   wait(200ms)
+  tab
+}
+
+fn open_paused() -> BrowserTab {
+  tab = open_blank_tab()
+  tab.set_reduced_motion(true)
+  tab.visit("/")
+  wait(100ms)
   tab
 }
 
@@ -219,15 +228,12 @@ test "slow motion doesn't make a stroke rougher" {
 
 test "with reduced motion it opens paused, and both pictures show the pulses where they are" {
   set_time_limit(2m)
-  tab = open_blank_tab()
-  tab.set_reduced_motion(true)
-  tab.visit("/")
-  wait(100ms)
+  tab = open_paused()
 
   // It opens 89 ticks after the first beat, which is 41 after the third and 17 after the fourth.
   figure = Figure(Tank(), 1280.0, 800.0)
   for spot in [17, 41, 79, 103] {
-    expect dial_color(tab, spot) == TestColor { r: 255, g: 255, b: 255, a: 255 }
+    expect dial_color(tab, spot) == white
     at = figure.edge(F64(spot))
     expect tab.color_at(sea, at.x, at.y) == TestColor { r: 242, g: 255, b: 255, a: 255 }
   }
@@ -262,4 +268,37 @@ test "on a phone, the panels fit and leave the animal free to be tapped" {
     expect box.y >= 0.0 and box.y + box.height <= F64(height)
     expect not boxes[..i].any(other => other.overlaps(box))
   }
+}
+
+test "letting go ends a stroke, on the animal and on the diagram" {
+  set_time_limit(2m)
+  tab = open_aquarium()
+  (target, x, y) = each((sea, 720.0, 520.0), (dial, 190.0, 105.0))
+  click_at(tab, target, x, y)
+  wait(1s)
+  expect reaction(tab)[2] == "Strength 30, where it could bear 15"
+}
+
+test "its time stands still while the tab is hidden" {
+  set_time_limit(2m)
+  tab = open_aquarium()
+  tab.press("c")
+  wait(1.2s)
+  tab.hide()
+  wait(30s)
+  tab.show()
+  wait(200ms)
+  expect nerves(tab)[1] == "Clockwise, for 0:01"
+}
+
+test "a white circle shows where the keyboard is aiming" {
+  set_time_limit(2m)
+  tab = open_paused()
+  figure = Figure(Tank(), 1280.0, 800.0)
+  at = figure.edge(30.0)
+  rim = at.y + 0.13 * figure.camera.scale()
+  expect tab.color_at(sea, at.x, rim) != white
+  for _ in 0..6 { tab.press("right") }
+  wait(50ms)
+  expect tab.color_at(sea, at.x, rim) == white
 }

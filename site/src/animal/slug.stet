@@ -42,6 +42,13 @@ pub fn Slug.tick(edit self, touches: [Touch]) -> List<Reaction> {
   claim identical(@body, (old @body).after(@skirt.pushes((old @body).pose.skyward())))
   claim if @skirt.is_still() and (old @body).is_at_rest() { identical(@body, old @body) }
 
+  // A spot that no touch comes near only forgets.
+  claim every spot, before in (old @skin).trust {
+    if touches.all(touch => ring.distance(spot, touch.spot) > skin.memory_reach) {
+      @skin.trust[spot] == max(before - 1, 0)
+    }
+  }
+
   // Every touch is felt, and leaves its cell firing unless that was resting.
   claim result.map(reaction => reaction.touch) == touches
   claim every touch in touches { not @nerves.is_ready(touch.spot) }
