@@ -2,8 +2,11 @@
 // only way to get a Body that has moved.
 import vectors { vec3 }
 import extra/space
-import ./shape { Vector, up, zero }
+import ./ring
+import ./shape { Vector, is_within, up, zero }
 import ./skirt { Push }
+
+part proofs/body
 
 // How readily it's moved, and how readily it's turned about each of its own axes.
 const lightness = 0.01
@@ -43,12 +46,22 @@ pub fn Body.is_at_rest(self) -> Bool { @velocity == zero and @spin == zero }
 
 // The body one tick later.
 pub fn Body.after(self, pushes: [Push]) -> Body {
-  claim if pushes.is_empty() and @is_at_rest() { identical(result, self) }
+  // At rest it stays put until it's pushed. Otherwise it glides, and only the pushes drive it.
+  claim if pushes.is_empty() and @velocity == zero and @spin == zero {
+    identical(result, self)
+  } else {
+    identical(result.velocity, driven_velocity(self, pushes))
+      and identical(result.spin, driven_spin(self, pushes))
+      and has_glided(@pose, result)
+  }
 
   if pushes.is_empty() and @is_at_rest() { return self }
 
   var force = zero, torque = zero
-  for push in pushes {
+  for done, push in pushes {
+    invariant identical(force, net_force(pushes[..done]))
+    invariant identical(torque, net_torque(pushes[..done]))
+
     force += push.force
     torque += push.at.cross(push.force)
   }
@@ -63,5 +76,46 @@ pub fn Body.after(self, pushes: [Push]) -> Body {
 }
 
 fn limited(vector: Vector, limit: F64) -> Vector {
+  claim if vector.length() <= limit { identical(result, vector) }
+
+  // Apart from rounding, it keeps to the limit and never adds speed.
+  claim if is_within(vector, 1e9) and 0.01 <= limit <= 1.0 {
+    result.length() <= limit * 1.000001
+      and result.x.abs() <= vector.x.abs() * 1.000001 + 1e-30
+      and result.y.abs() <= vector.y.abs() * 1.000001 + 1e-30
+      and result.z.abs() <= vector.z.abs() * 1.000001 + 1e-30
+  }
+
   if vector.length() > limit { vector * (limit / vector.length()) } else { vector }
+}
+
+// What the water leaves of its velocity, plus what the pushes add, up to the limit.
+spec fn driven_velocity(body: Body, pushes: [Push]) -> Vector {
+  limited(body.velocity * glide + level_thrust(body.pose.attitude, net_force(pushes)), top_speed)
+}
+
+spec fn level_thrust(attitude: space.Quat<F64>, force: Vector) -> Vector {
+  thrust = attitude.rotate(force)
+  vec3(thrust.x, thrust.y, 0.0) * lightness
+}
+
+spec fn driven_spin(body: Body, pushes: [Push]) -> Vector {
+  limited(body.spin * glide + net_torque(pushes) * agility, fastest_spin)
+}
+
+// It has moved by just its velocity, and turned by just its spin.
+spec fn has_glided(from: Pose, body: Body) -> Bool {
+  turned = from.attitude.times(space.Quat.from_rotation_vector(body.spin))
+  identical(body.pose.position, from.position + body.velocity)
+    and identical(some(body.pose.attitude), turned.normalize())
+}
+
+spec fn net_force(pushes: [Push]) -> Vector {
+  last = pushes.last() else return zero
+  net_force(pushes[..pushes.size - 1]) + last.force
+}
+
+spec fn net_torque(pushes: [Push]) -> Vector {
+  last = pushes.last() else return zero
+  net_torque(pushes[..pushes.size - 1]) + last.at.cross(last.force)
 }

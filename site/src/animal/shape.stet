@@ -9,6 +9,11 @@ pub type Vector = vectors.Vec3<F64>
 pub const zero: Vector = vec3(0.0, 0.0, 0.0)
 pub const up: Vector = vec3(0.0, 0.0, 1.0)
 
+// Along each axis, it's no longer than this.
+pub fn is_within(vector: Vector, most: F64) -> Bool {
+  vector.x.abs() <= most and vector.y.abs() <= most and vector.z.abs() <= most
+}
+
 pub const half_length = 0.92
 pub const half_width = 0.26
 

@@ -20,6 +20,7 @@ test "left alone, it swims head first and stays level" {
   swim(edit slug, 300)
   position = slug.body.pose.position
   expect position.x > 4.0 and position.y.abs() < position.x / 2.0
+  expect 5.7 < position.length() < 6.1
   expect slug.body.pose.skyward().z > 0.95
 }
 
@@ -100,4 +101,32 @@ test "after any handling it turns right side up, and swims level once it's calm"
   slug.calm()
   swim(edit slug, 900)
   expect slug.body.pose.skyward().z > 0.95
+}
+
+// The proofs about floats hold for numbers in these ranges.
+fn expect_in_range(slug: Slug) {
+  expect slug.body.is_in_range()
+  expect body.are_no_harder_than(slug.skirt.pushes(slug.body.pose.skyward()), 1e4)
+}
+
+test "however it's handled, its numbers stay in the ranges that the proofs cover" (
+  steps: List<(List<Touch>, u8)>,
+) {
+  var slug = Slug()
+  for (touches, ticks) in steps {
+    for _ in 0..ticks % 12 {
+      _ = slug.tick(touches)
+      expect_in_range(slug)
+    }
+  }
+}
+
+test "they stay in range through ten minutes of the hardest pokes" {
+  set_time_limit(2m)
+  var slug = Slug()
+  for tick in 0..10 * 60 * 30 {
+    spots = if tick % 900 < 30 { ring.all_spots[..] } else { ring.all_spots[tick / 150..][..1] }
+    _ = slug.tick(spots.map(spot => Touch { spot, strength: 100 }))
+    expect_in_range(slug)
+  }
 }
