@@ -105,7 +105,7 @@ test "after any handling it turns right side up, and swims level once it's calm"
 
 // The proofs about floats hold for numbers in these ranges.
 fn expect_in_range(slug: Slug) {
-  expect slug.body.is_in_range()
+  expect slug.body.is_in_range() and ring.all_spots.all(spot => slug.skirt.is_in_range(spot))
   expect body.are_no_harder_than(slug.skirt.pushes(slug.body.pose.skyward()), 1e4)
 }
 
