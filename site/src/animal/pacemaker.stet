@@ -9,11 +9,12 @@ pub const beat_ticks = 24
 pub const patience_ticks = 3 * 60 * ticks_per_second
 
 pub type Pacemaker {
-  until_beat: Int = 0,
+  pub readonly until_beat: Int = 0,
   // How long there have been more pulses going one way than the other.
   pub readonly circling_ticks: Int = 0,
   pub readonly is_calming: Bool = false,
 }
+  claim @circling_ticks >= 0
 
 pub fn Pacemaker.new() -> Pacemaker { Pacemaker {} }
 
@@ -22,6 +23,14 @@ pub fn Pacemaker.calm(edit self) { @is_calming = true }
 
 // Returns whether the head tries to fire on this tick. It holds its beat while pulses circle.
 pub fn Pacemaker.tick(edit self, nerves: Ring) -> Bool {
+  claim keeps_time(old self, self, result)
+
+  // With nothing circling, it beats whenever that's due, unless the beat could only go one way.
+  spec is_circling = nerves.pulses().surplus() != 0
+  spec is_even = nerves.is_ready(1) == nerves.is_ready(ring.size - 1)
+  claim @circling_ticks == if is_circling { old @circling_ticks + 1 } else { 0 }
+  claim if not is_circling { result == (old @until_beat <= 1 and is_even) }
+
   surplus = nerves.pulses().surplus()
   if surplus != 0 {
     @circling_ticks += 1
@@ -41,4 +50,21 @@ pub fn Pacemaker.tick(edit self, nerves: Ring) -> Bool {
 
   // A beat that could only go one way would start a pulse circling.
   nerves.pulses_from(head).surplus() == 0
+}
+
+// What the head may do in one tick. While pulses circle it holds its beat, and only fires to calm
+// them, which it begins when it's asked to or when its patience runs out.
+pub spec fn keeps_time(before: Pacemaker, after: Pacemaker, fires: Bool) -> Bool {
+  if after.circling_ticks > 0 {
+    after.circling_ticks == before.circling_ticks + 1
+      and after.until_beat == beat_ticks
+      and after.is_calming == (before.is_calming or after.circling_ticks >= patience_ticks)
+      and (after.is_calming or not fires)
+  } else if before.until_beat > 1 {
+    after.until_beat == before.until_beat - 1
+      and after.is_calming == before.is_calming
+      and not fires
+  } else {
+    after.until_beat == beat_ticks and not after.is_calming
+  }
 }

@@ -57,3 +57,9 @@ test "after any touches, calming leaves nothing circling" (touches: List<(ring.S
 test "calming isn't cut short by a pulse that's about to die" {
   expect calms_after([(0, 9), (5, 8), (0, 7), (0, 3)])
 }
+
+test "the head skips a beat that could only go one way" {
+  var pacemaker = Pacemaker(), nerves = Ring()
+  nerves.excite(each(2, 118))
+  expect run(edit pacemaker, edit nerves, 25) == [24]
+}

@@ -10,10 +10,14 @@ pub const head: Spot = 0
 pub const all_spots = List.filled_by(size, spot => Spot(spot))
 
 pub fn clockwise_of(spot: Spot) -> Spot {
+  claim result == (spot + 1) % size
+
   if spot == size - 1 { 0 } else { spot + 1 }
 }
 
 pub fn counterclockwise_of(spot: Spot) -> Spot {
+  claim clockwise_of(result) == spot
+
   if spot == 0 { size - 1 } else { spot - 1 }
 }
 
@@ -34,6 +38,9 @@ pub fn Ring.is_firing(self, spot: Spot) -> Bool { @cells[spot] == :firing }
 pub fn Ring.is_ready(self, spot: Spot) -> Bool { @cells[spot] == :ready }
 
 pub fn Ring.has_firing_neighbor(self, spot: Spot) -> Bool {
+  claim result
+    == (@cells[(spot + 1) % size] == :firing or @cells[(spot + size - 1) % size] == :firing)
+
   @is_firing(clockwise_of(spot)) or @is_firing(counterclockwise_of(spot))
 }
 
@@ -48,9 +55,17 @@ pub fn Ring.tick(edit self) {
   // No pulse comes from nowhere.
   claim if not (old @cells).has(:firing) { not @cells.has(:firing) }
 
-  // A clockwise pulse that has nothing to meet goes on circling.
+  // A pulse that has nothing to meet goes on circling, whichever way it's going.
   claim every front in 0..size {
-    if has_lone_pulse(old self, front) { has_lone_pulse(self, clockwise_of(front)) }
+    if has_lone_pulse(old self, front, :clockwise) {
+      has_lone_pulse(self, clockwise_of(front), :clockwise)
+    }
+  }
+
+  claim every front in 0..size {
+    if has_lone_pulse(old self, front, :counterclockwise) {
+      has_lone_pulse(self, counterclockwise_of(front), :counterclockwise)
+    }
   }
 
   @cells = List.filled_by(size, spot => @cells[spot].next(@has_firing_neighbor(spot)))
@@ -119,10 +134,13 @@ pub fn Ring.clockwise_openings(self) -> List<Spot> {
   })
 }
 
-// The ring holds just one clockwise pulse, at `front`, with its wake of resting cells behind it.
-spec fn has_lone_pulse(ring: Ring, front: Spot) -> Bool {
+type Way = clockwise | counterclockwise
+
+// The ring holds just one pulse, at `front`, with its wake of resting cells behind it.
+spec fn has_lone_pulse(ring: Ring, front: Spot, way: Way) -> Bool {
   every spot in 0..size {
-    behind = if spot <= front { front - spot } else { front - spot + size }
+    gap = if way == :clockwise { front - spot } else { spot - front }
+    behind = if gap >= 0 { gap } else { gap + size }
     match ring.cells[spot] {
       :firing => behind == 0
       :resting(left) => behind == cell.rest_ticks + 1 - left

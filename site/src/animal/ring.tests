@@ -46,3 +46,12 @@ test "a cell fired just behind a wake sends one pulse, which is left over and ci
   expect ring.pulses() == Pulses { counterclockwise: 1 }
   expect ring.firing_spots() == [20]
 }
+
+test "however many cells of a quiet ring are fired at once, all of their pulses cancel" (
+  fired: List<(Spot, u8)>,
+) {
+  var ring = Ring()
+  for (spot, reach) in fired { ring.excite(spot, reach: reach % 3) }
+  run(edit ring, size / 2 + cell.rest_ticks + 1)
+  expect ring == Ring()
+}

@@ -3,7 +3,7 @@
 import ./body { Body }
 import ./cell
 import ./pacemaker { Pacemaker }
-import ./ring { Ring }
+import ./ring { Ring, Spot }
 import ./skin { Skin, Strength, Touch }
 import ./skirt { Skirt }
 
@@ -36,6 +36,24 @@ pub fn Slug.tick(edit self, touches: [Touch]) -> List<Reaction> {
   // No neighbor, beat or touch can cut a cell's rest short.
   claim every spot in 0..ring.size {
     cell.keeps_rest((old @nerves).cells[spot], @nerves.cells[spot])
+  }
+
+  // A cell fires exactly when a neighbor passes it a pulse, or when it has rested and the head's
+  // beat or a touch reaches it.
+  claim every spot, before in (old @nerves).cells {
+    is_passed = before == :ready and (old @nerves).has_firing_neighbor(spot)
+    has_rested = before == :ready or before == :resting(1)
+    is_reached = (has_beaten() and spot == ring.head)
+      or any reaction in result { reaches(reaction, spot) }
+    (@nerves.cells[spot] == :firing) == (is_passed or (has_rested and is_reached))
+  }
+
+  // The head keeps its time, and goes by the ring as it is once the pulses have moved on.
+  claim pacemaker.keeps_time(old @pacemaker, @pacemaker, has_beaten())
+  claim before Pacemaker.tick(_, nerves) {
+    every spot, before in (old @nerves).cells {
+      nerves.cells[spot] == before.next((old @nerves).has_firing_neighbor(spot))
+    }
   }
 
   // The body is moved by the skirt's pushes, and by nothing else.
@@ -78,6 +96,13 @@ fn Slug.feel(edit self, touch: Touch) -> Reaction {
   @nerves.excite(touch.spot, reach: if flinched { startled_reach } else { 0 })
   if flinched { @skirt.flinch(touch.spot, vigor(touch.strength, tolerance)) }
   Reaction { touch, tolerance, flinched }
+}
+
+spec fn has_beaten() -> Bool { Pacemaker.tick returned true }
+
+spec fn reaches(reaction: Reaction, spot: Spot) -> Bool {
+  spot == reaction.touch.spot
+    or (reaction.flinched and ring.distance(spot, reaction.touch.spot) <= startled_reach)
 }
 
 // A touch that's barely too strong gets a twitch, and one that's far too strong gets a full curl.

@@ -130,3 +130,9 @@ test "they stay in range through ten minutes of the hardest pokes" {
     expect_in_range(slug)
   }
 }
+
+test "a calm touch fires one cell, and a flinch fires five" {
+  var slug = Slug()
+  _ = slug.tick([Touch { spot: 30, strength: 15 }, Touch { spot: 90, strength: 16 }])
+  expect slug.nerves.firing_spots() == [ring.head, 30, 88, 89, 90, 91, 92]
+}
