@@ -1,4 +1,5 @@
 // What each spot of the skirt remembers about being touched, and whether a touch makes it flinch.
+import ./pacemaker
 import ./ring { Spot }
 
 pub type Strength = Int where 1 <= it <= 100
@@ -33,6 +34,7 @@ pub fn Skin.new() -> Skin {
 
 // The strongest touch that this spot takes without flinching.
 pub fn Skin.tolerance(self, spot: Spot) -> Int {
+  claim result == tolerance_for(@trust[spot])
   claim ticklish_limit <= result <= gentle_limit
 
   ticklish_limit + @trust[spot].ceil_div(trust_per_strength)
@@ -41,6 +43,7 @@ pub fn Skin.tolerance(self, spot: Spot) -> Int {
 // Remembers a touch, and returns whether it causes a flinch.
 pub fn Skin.feel(edit self, touch: Touch) -> Bool {
   claim result == (touch.strength > (old self).tolerance(touch.spot))
+  claim every spot, before in old @trust { @trust[spot] == remembering(before, spot, touch) }
 
   // It's never numb to a rough touch, and never startled by the faintest.
   claim if touch.strength > gentle_limit { result }
@@ -78,4 +81,41 @@ pub fn Skin.tick(edit self) {
   claim every spot, before in old @trust { @trust[spot] == max(before - 1, 0) }
 
   for edit trust in @trust { trust = max(trust - 1, 0) }
+}
+
+// Each point of strength past the ticklish limit takes the same amount of trust.
+pub spec fn tolerance_for(trust: Int) -> Int {
+  ticklish_limit + (trust + trust_per_strength - 1) / trust_per_strength
+}
+
+// What becomes of a spot's trust when it feels these touches, in order.
+pub spec fn remembering_all(trust: Int, spot: Spot, touches: [Touch]) -> Int {
+  claim if touches.all(touch => ring.distance(spot, touch.spot) > memory_reach) { result == trust }
+
+  last = touches.last() else return trust
+  remembering(remembering_all(trust, spot, touches[..touches.size - 1]), spot, last)
+}
+
+spec fn remembering(trust: Int, spot: Spot, touch: Touch) -> Int {
+  steps = ring.distance(spot, touch.spot)
+  if steps > memory_reach {
+    trust
+  } else if touch.strength <= gentle_limit {
+    min(trust + (memory_reach + 1 - steps) * trust_per_step, full_trust)
+  } else {
+    0
+  }
+}
+
+// Only recent history counts. However it was stroked, three quiet minutes leave no trace.
+pub fn forgets_within_three_minutes(take skin: Skin) -> Bool {
+  claim result
+
+  for ticks in 0..3 * 60 * pacemaker.ticks_per_second {
+    invariant every trust in skin.trust { trust <= max(full_trust - ticks, 0) }
+
+    skin.tick()
+  }
+
+  skin.trust.all(trust => trust == 0)
 }

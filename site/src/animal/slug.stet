@@ -60,6 +60,9 @@ pub fn Slug.tick(edit self, touches: [Touch]) -> List<Reaction> {
   claim identical(@body, (old @body).after(@skirt.pushes((old @body).pose.skyward())))
   claim if @skirt.is_still() and (old @body).is_at_rest() { identical(@body, old @body) }
 
+  // Every spot forgets a little, and then remembers each touch in turn.
+  claim every spot in 0..ring.size { @skin.trust[spot] == trust_after(old @skin, spot, touches) }
+
   // A spot that no touch comes near only forgets.
   claim every spot, before in (old @skin).trust {
     if touches.all(touch => ring.distance(spot, touch.spot) > skin.memory_reach) {
@@ -74,12 +77,37 @@ pub fn Slug.tick(edit self, touches: [Touch]) -> List<Reaction> {
     reaction.flinched == (reaction.touch.strength > reaction.tolerance)
   }
 
+  // A touch is judged by its own spot's trust, as the touches before it have left that.
+  claim every i, reaction in result {
+    reaction.tolerance == skin.tolerance_for(trust_after(old @skin, touches[i].spot, touches[..i]))
+  }
+
+  // Whatever its history, it's never numb to a rough touch, and never startled by the faintest.
+  claim every reaction in result {
+    skin.ticklish_limit <= reaction.tolerance <= skin.gentle_limit
+  }
+
+  // Stroking elsewhere leaves a spot with no history as ticklish as ever.
+  claim every i, reaction in result {
+    spot = reaction.touch.spot
+    if (old @skin).trust[spot] == 0
+        and touches[..i].all(touch => ring.distance(spot, touch.spot) > skin.memory_reach) {
+      reaction.tolerance == skin.ticklish_limit
+    }
+  }
+
   @nerves.tick()
   @skin.tick()
   if @pacemaker.tick(@nerves) { @nerves.excite(ring.head) }
 
   var reactions = List<Reaction>()
-  for touch in touches { reactions.push(@feel(touch)) }
+  for done, touch in touches {
+    invariant every spot in 0..ring.size {
+      @skin.trust[spot] == trust_after(old @skin, spot, touches[..done])
+    }
+
+    reactions.push(@feel(touch))
+  }
 
   @skirt.tick(@nerves)
   @body = @body.after(@skirt.pushes(@body.pose.skyward()))
@@ -96,6 +124,11 @@ fn Slug.feel(edit self, touch: Touch) -> Reaction {
   @nerves.excite(touch.spot, reach: if flinched { startled_reach } else { 0 })
   if flinched { @skirt.flinch(touch.spot, vigor(touch.strength, tolerance)) }
   Reaction { touch, tolerance, flinched }
+}
+
+// A spot's trust partway through a tick, once it has felt these touches.
+spec fn trust_after(before: Skin, spot: Spot, touches: [Touch]) -> Int {
+  skin.remembering_all(max(before.trust[spot] - 1, 0), spot, touches)
 }
 
 spec fn has_beaten() -> Bool { Pacemaker.tick returned true }

@@ -136,3 +136,11 @@ test "a calm touch fires one cell, and a flinch fires five" {
   _ = slug.tick([Touch { spot: 30, strength: 15 }, Touch { spot: 90, strength: 16 }])
   expect slug.nerves.firing_spots() == [ring.head, 30, 88, 89, 90, 91, 92]
 }
+
+test "touches in one tick are felt in order, each by its own spot's history" {
+  var slug = Slug()
+  (stroke, poke) = (Touch { spot: 30, strength: 17 }, Touch { spot: 39, strength: 61 })
+  reactions = slug.tick([stroke, stroke, Touch { ..stroke, spot: 40 }, stroke, poke, stroke])
+  expect reactions.map(it => it.tolerance) == [15, 18, 15, 21, 19, 15]
+  expect reactions.map(it => it.flinched) == [true, false, true, false, true, true]
+}
