@@ -19,7 +19,11 @@ pub type Pacemaker {
 pub fn Pacemaker.new() -> Pacemaker { Pacemaker {} }
 
 // Has the head stop the circling pulses, without waiting for its patience to run out.
-pub fn Pacemaker.calm(edit self) { @is_calming = true }
+pub fn Pacemaker.calm(edit self) {
+  claim self == Pacemaker { ..old self, is_calming: true }
+
+  @is_calming = true
+}
 
 // Returns whether the head tries to fire on this tick. It holds its beat while pulses circle.
 pub fn Pacemaker.tick(edit self, nerves: Ring) -> Bool {

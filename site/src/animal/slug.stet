@@ -20,13 +20,19 @@ pub type Slug {
   pub readonly skirt: Skirt,
   pub readonly body: Body,
 }
+  // Between ticks, all that anyone can do to it is to start it calming.
+  claim every pub method except [tick] {
+    identical(self, Slug { ..old self, pacemaker: @pacemaker })
+      and @pacemaker.until_beat == (old @pacemaker).until_beat
+      and @pacemaker.circling_ticks == (old @pacemaker).circling_ticks
+  }
 
 pub fn Slug.new(heading: F64 = 0.0) -> Slug {
   Slug { nerves: Ring(), pacemaker: Pacemaker(), skin: Skin(), skirt: Skirt(), body: Body(heading) }
 }
 
 pub fn Slug.calm(edit self) {
-  claim identical(self, Slug { ..old self, pacemaker: @pacemaker })
+  claim @pacemaker.is_calming
 
   @pacemaker.calm()
 }
@@ -56,9 +62,20 @@ pub fn Slug.tick(edit self, touches: [Touch]) -> List<Reaction> {
     }
   }
 
+  // Each flinch clenches the skirt where it was touched, and nothing else does.
+  claim Skirt.flinch.calls.size == result.count(reaction => reaction.flinched)
+  claim before Skirt.flinch(_, center) {
+    last Skin.feel(_, touch) returned true and center == touch.spot
+  }
+
+  // The skirt moves on from where it was, by one tick of the cells that are now firing.
+  claim identical(@skirt.last_curls, (old @skirt).curls)
+  claim any Skirt.tick(skirt, nerves) returned _ { identical(skirt, @skirt) and nerves == @nerves }
+
   // The body is moved by the skirt's pushes, and by nothing else.
   claim identical(@body, (old @body).after(@skirt.pushes((old @body).pose.skyward())))
   claim if @skirt.is_still() and (old @body).is_at_rest() { identical(@body, old @body) }
+  claim if @skirt.curls == (old @skirt).curls { identical(@body, (old @body).after([])) }
 
   // Every spot forgets a little, and then remembers each touch in turn.
   claim every spot in 0..ring.size { @skin.trust[spot] == trust_after(old @skin, spot, touches) }

@@ -144,3 +144,20 @@ test "touches in one tick are felt in order, each by its own spot's history" {
   expect reactions.map(it => it.tolerance) == [15, 18, 15, 21, 19, 15]
   expect reactions.map(it => it.flinched) == [true, false, true, false, true, true]
 }
+
+test "a flinch clenches the touched side, more for a stronger touch and less with trust" {
+  var clenches = List<F64>()
+  for (strokes, strength) in [(0, 15), (0, 16), (15, 70), (0, 70), (0, 100)] {
+    var slug = Slug()
+    feathers = List.filled(strokes, Touch { spot: 40, strength: 1 })
+    _ = slug.tick(feathers + [Touch { spot: 40, strength }])
+    swim(edit slug, 5)
+    expect slug.skirt.curls[80] == 0.0
+
+    // No pulse has come this far yet.
+    clenches.push(slug.skirt.curls[48])
+  }
+
+  expect clenches[0] == 0.0
+  for i in 1..clenches.size { expect clenches[i] > clenches[i - 1] }
+}
