@@ -1,6 +1,7 @@
 // The animal and its surroundings. Frames come at any rate, and this turns them into whole ticks.
 import ./animal/body { Pose }
 import ./animal/cell
+import ./animal/life { Event }
 import ./animal/pacemaker { ticks_per_second }
 import ./animal/ring { Spot }
 import ./animal/shape { Vector }
@@ -10,6 +11,8 @@ import ./hands { Aim, Hands, Tool }
 import ./journal { Journal }
 import ./picture/figure { Figure }
 import ./wake { Wake }
+
+const first_heading = -0.45
 
 // `surplus` is how many pulses have no partner to cancel with. It's negative for counterclockwise.
 pub data Circling { surplus: Int, seconds: Int }
@@ -27,11 +30,19 @@ pub type Tank {
   pub readonly blend: F64 = 0.0,
   // The point that the view is centered on, which trails the animal.
   pub readonly focus: Vector = shape.zero,
+  // All that has happened to the animal. It's never stored.
+  events: ProofOnly<List<Event>> = proof_only([]),
 }
+  // The animal is what whole ticks and calming have made of it, and nothing else.
+  claim identical(some(@slug), life.lived(first_heading, @events))
+  claim @ticks == @events.count(event => event is :tick(_))
+  // Its past is never undone.
+  claim every method { (old @events).is_prefix_of(@events) }
+  claim every pub method except [advance, calm] { identical(@slug, old @slug) }
 
 // The animal is already swimming when it's first seen.
 pub fn Tank.new() -> Tank {
-  slug = Slug(heading: -0.45)
+  slug = Slug(heading: first_heading)
   var tank = Tank { slug, last_pose: slug.body.pose }
   for _ in 0..12 { tank.advance(0.25) }
   tank
@@ -52,16 +63,35 @@ pub fn Tank.circling(self) -> Circling? {
 // Starts pulses circling as a person could, by touches of a feather that are timed just right.
 pub fn Tank.twirl(edit self) { @wants_twirl = true }
 
-pub fn Tank.calm(edit self) { @slug.calm() }
+pub fn Tank.calm(edit self) {
+  claim @events == old @events + [Event.calm]
+
+  @slug.calm()
+  @events = proof_only(@events + [Event.calm])
+}
 
 pub fn Tank.advance(edit self, seconds: F64) {
+  // It lives through each whole tick that has come due, and what's left over is kept for later.
+  spec owed = old @blend + seconds * F64(ticks_per_second)
+  spec whole = max(owed.floor().to_int_clamped(), 0)
+  claim @ticks == old @ticks + whole and @events.size == old @events.size + whole
+  claim identical(@blend, owed - owed.floor())
+
   due = @blend + seconds * F64(ticks_per_second)
-  for _ in 0..due.floor().to_int_clamped() { @tick() }
+  for done in 0..due.floor().to_int_clamped() {
+    invariant @ticks == old @ticks + done and @events.size == old @events.size + done
+
+    @tick()
+  }
+
   @blend = due - due.floor()
   @focus = @pose().position.mix(@focus, (-4.0 * seconds).exp())
 }
 
 fn Tank.tick(edit self) {
+  claim @ticks == old @ticks + 1 and @events.size == old @events.size + 1
+  claim identical(@last_pose, (old @slug).body.pose)
+
   var reaching = @hands
   touches = reaching.tick(aim => @spot_under(aim)) + @twirling_touches()
   @hands = reaching
@@ -69,6 +99,7 @@ fn Tank.tick(edit self) {
   @ticks += 1
   @last_pose = @slug.body.pose
   reactions = @slug.tick(touches)
+  @events = proof_only(@events + [Event.tick(touches)])
   if reactions.last() is some(reaction) { @last_reaction = reaction }
   @journal.observe(@slug, reactions)
   @wake.tick(@slug, reactions)

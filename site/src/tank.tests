@@ -28,3 +28,56 @@ test "it can be set twirling at any moment of its beat, and again just after it'
     expect tank.circling() is none
   }
 }
+
+// A frame lasts this many 1,024ths of a second, so that frames add up exactly.
+type Step = frame(u8) | tap(Tool, Spot) | calm
+
+test "whatever the frames, its animal is one that got the same taps on the same ticks" (
+  steps: List<Step>,
+) {
+  var tank = Tank(), twin = Slug(heading: -0.45), waiting = List<Touch>()
+  var time = 0, latest: Reaction? = none
+  for _ in 0..90 { _ = twin.tick([]) }
+  for step in steps {
+    match step {
+      :frame(length) => {
+        tank.advance(F64(length) / 1024.0)
+        for _ in time * 30 / 1024..(time + length) * 30 / 1024 {
+          for reaction in twin.tick(waiting) { latest = reaction }
+          waiting.clear()
+        }
+
+        time += length
+      }
+      :tap(tool, spot) => {
+        tank.hands.press(1, tool, :spot(spot))
+        tank.hands.lift(1)
+        waiting.push(Touch { spot, strength: tool.lightest })
+      }
+      :calm => {
+        tank.calm()
+        twin.calm()
+      }
+    }
+
+    expect tank.slug == twin and tank.last_reaction == latest
+  }
+}
+
+test "between ticks, the picture is partway from the last tick's animal to this one's" {
+  var tank = Tank()
+  tank.hands.press(1, :poke, :spot(30))
+  for _ in 0..5 { tank.tick() }
+  before = copy tank.slug
+  tank.advance(1.25 / 30.0)
+  (from, to) = (before.body.pose, tank.slug.body.pose)
+  drawn = Figure(tank, 1280.0, 800.0)
+  expect (drawn.pose.position - (from.position * 0.75 + to.position * 0.25)).length() < 1e-12
+
+  turned = from.attitude.inverse().times(drawn.pose.attitude).to_rotation_vector()
+  expect (turned - tank.slug.body.spin * 0.25).length() < 1e-4 < turned.length() / 100.0
+  for spot, curl in drawn.curls {
+    expect (curl - (before.skirt.curls[spot] * 0.75 + tank.slug.skirt.curls[spot] * 0.25)).abs()
+      < 1e-12
+  }
+}
