@@ -23,6 +23,14 @@ pub fn Tool.strength(self, speed: F64) -> Strength {
   @lightest + (F64(range) * speed / briskest).to_int_clamped(0, range)
 }
 
+spec fn Tool.allows(self, strength: Strength) -> Bool {
+  match self {
+    :feather => strength <= skin.ticklish_limit
+    :fingertip => strength > skin.ticklish_limit
+    :poke => strength > skin.gentle_limit
+  }
+}
+
 // A hand is over a pixel of a canvas that has this size, or else right on a spot.
 pub type Aim = canvas(pixel: Point, size: Point) | spot(Spot)
 
@@ -64,6 +72,12 @@ pub fn Hands.lift(edit self, id: Int) {
 
 // This tick's touches. `spot_under` says which spot of the animal is at an aim, if any.
 pub fn Hands.tick(edit self, spot_under: fn(Aim) -> Spot?) -> List<Touch> {
+  // No touch comes from nowhere, and each is as gentle or as rough as its tool promises.
+  claim result.size <= (old @down).count(hand => hand.is_new or not hand.is_lifted)
+  claim every touch in result {
+    any hand in old @down { hand.tool.allows(touch.strength) }
+  }
+
   // A tap can be over before a tick comes, and it still has to be felt.
   @down.retain(hand => hand.is_new or not hand.is_lifted)
 

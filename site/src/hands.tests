@@ -60,3 +60,14 @@ test "two fingers touch at once, and lift separately" {
   hands.lift(1)
   expect run(edit hands, 6) == [(70, 5)]
 }
+
+test "each tool keeps its own pace and range, however wildly it's moved" {
+  (tool, count, lightest, hardest) =
+    each((Tool.feather, 10, 5, 15), (Tool.fingertip, 10, 30, 75), (Tool.poke, 2, 90, 100))
+  var hands = Hands()
+  hands.press(1, tool, :spot(7))
+  expect run(edit hands, 60) == List.filled(count, (7, lightest))
+  hands.move(1, :spot(7), each(1e3, F64.infinity()))
+  hands.move(2, :spot(70), 1.0)
+  expect run(edit hands, 1) == [(7, hardest)]
+}
