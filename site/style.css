@@ -67,6 +67,7 @@ aside {
   gap: 1rem;
   width: 15.5rem;
   padding: 1rem 1.1rem;
+  pointer-events: none;
 }
 
 aside h2 {
@@ -82,6 +83,7 @@ aside h2 {
   height: auto;
   margin-bottom: 0.4rem;
   cursor: pointer;
+  pointer-events: auto;
   touch-action: none;
 }
 
@@ -174,7 +176,18 @@ footer .glass {
 
 /* The field notes */
 
-.toasts { --toasts-inset: auto 1.5rem 5.5rem auto }
+/* Beside the animal there's room for the two newest announcements. The rest are in the notes. */
+.toasts {
+  --toasts-inset: auto 1.5rem 5.5rem auto;
+  width: min(21rem, 22vw);
+}
+
+.toast ~ .toast ~ .toast { display: none }
+
+/* A tap goes through an announcement, unless it's on the button. */
+.toasts, .toast { pointer-events: none }
+
+.toast button { pointer-events: auto }
 
 dialog, .toast {
   border-color: #9be3ee33;
@@ -226,6 +239,20 @@ dialog h2 { font: italic 1.6rem var(--font-heading) }
   .verdict { font-size: 0.95rem }
 }
 
+/* A smaller window has room for just the newest announcement. */
+
+@media (max-width: 75rem), (max-height: 48rem), (max-aspect-ratio: 1/1) {
+  .toast {
+    gap: 0.25rem;
+    margin: 0;
+    padding: 0.35rem 0.25rem 0.35rem 0.6rem;
+    font-size: 0.78rem;
+    line-height: 1.3;
+  }
+
+  .toast ~ .toast { display: none }
+}
+
 /* In a tall window, the instruments lie in a strip above the controls. */
 
 @media (max-aspect-ratio: 1/1) {
@@ -249,7 +276,13 @@ dialog h2 { font: italic 1.6rem var(--font-heading) }
 
   #hint { max-width: none }
 
-  .toasts { --toasts-inset: 6.25rem 0.5rem auto auto }
+  /* An announcement takes the title's place. */
+  .toasts {
+    --toasts-inset: 0.3rem 0.3rem auto auto;
+    width: calc(100vw - 0.6rem);
+  }
+
+  main:has(.toast) h1 { opacity: 0 }
 }
 
 @media (max-aspect-ratio: 1/1), (max-height: 36rem) {
@@ -297,6 +330,4 @@ dialog h2 { font: italic 1.6rem var(--font-heading) }
   }
 
   .toasts { --toasts-inset: auto auto 4rem 0.5rem }
-
-  .toast { max-width: 14rem }
 }

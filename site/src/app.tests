@@ -1,4 +1,9 @@
-import test_tabs { BrowserTab, TestColor, becomes_true, css, open_blank_tab, open_tab, wait }
+import test_tabs {
+  BoundingBox, BrowserTab, TestColor, becomes_true, css, open_blank_tab, open_tab, wait,
+}
+import vectors { vec3 }
+import ./animal/shape
+import ./picture/camera { Camera, Point }
 import ./picture/figure { Figure }
 import ./tank { Tank }
 
@@ -268,6 +273,68 @@ test "on a phone, the panels fit and leave the animal free to be tapped" {
     expect box.y >= 0.0 and box.y + box.height <= F64(height)
     expect not boxes[..i].any(other => other.overlaps(box))
   }
+}
+
+test "on a phone, the far side can be tapped while two discoveries are announced" {
+  set_time_limit(2m)
+  tab = open_aquarium()
+  tab.resize(360, 640)
+  wait(200ms)
+  tab.finger_down(sea, 200.0, 320.0)
+  wait(3s)
+  tab.finger_up()
+  expect tab.is_visible("Notes 2/7") and tab.has_text(css(".toast"), "Used to you.")
+  tab.finger_down(sea, 160.0, 200.0)
+  tab.finger_up()
+  wait(200ms)
+  expect tab.is_visible("Notes 3/7") and tab.has_text(css(".toast"), "But not there.")
+}
+
+// Pixels of the circle that the hem can reach, whichever way the animal faces.
+fn hem_reach(width: Int, height: Int) -> List<BoundingBox> {
+  lens = Camera { focus: shape.zero, width: F64(width), height: F64(height) }
+  List.filled_by(72, step => {
+    angle = F64(5 * step).to_radians()
+    at = lens.project(vec3(angle.cos(), angle.sin(), 0.0) * 1.7)
+    BoundingBox { x: at.x, y: at.y, width: 1.0, height: 1.0 }
+  })
+}
+
+test "from phone to desktop, announcements stay clear of the animal, the hint and the panels" {
+  set_time_limit(2m)
+  tab = open_aquarium()
+  for _ in 0..7 { tab.press("t") }
+  for key in ["right", "right", "right", "right", "right", "t"] { tab.press(key) }
+  wait(600ms)
+  expect tab.is_visible("Notes 3/7")
+
+  windows = [(360, 640), (390, 800), (640, 360), (844, 390), (768, 1024), (1024, 768), (1280, 800)]
+  for (width, height) in windows {
+    tab.resize(width, height)
+    expect tab.has_text(css(".toast"), "But not there.")
+    kept_clear = hem_reach(width, height) + tab.bounding_boxes(css(".glass, #hint"))
+    for toast in tab.bounding_boxes(css(".toast")) {
+      expect toast.x >= 0.0 and toast.x + toast.width <= F64(width) and toast.y >= 0.0
+      expect kept_clear.filter(box => box.overlaps(toast)) == []
+    }
+  }
+}
+
+test "on a small phone, only the controls and the diagram keep a tap from the animal" {
+  set_time_limit(2m)
+  tab = open_aquarium()
+  (width, height, x, y) = each((640, 360, 438.0, 130.0), (375, 550, 160.0, 325.0))
+  tab.resize(width, height)
+  wait(200ms)
+  expect tab.bounding_box(css("aside")).overlaps(BoundingBox { x, y, width: 1.0, height: 1.0 })
+  click_at(tab, sea, x, y)
+  expect tab.is_visible("That tickles! It flinched.")
+
+  // Pointing at the sea fails if something else would take the tap.
+  toast = tab.bounding_box(css(".toast"))
+  tab.point_at(sea, toast.x + 20.0, toast.y + 20.0)
+  tab.click("Dismiss")
+  expect becomes_true(1s, () => tab.count(css(".toast")) == 0)
 }
 
 test "letting go ends a stroke, on the animal and on the diagram" {
