@@ -108,6 +108,7 @@ spec fn remembering(trust: Int, spot: Spot, touch: Touch) -> Int {
 }
 
 // Only recent history counts. However it was stroked, three quiet minutes leave no trace.
+// Nothing calls this. It's an ordinary function only because a lemma can't call `tick`.
 pub fn forgets_within_three_minutes(take skin: Skin) -> Bool {
   claim result
 

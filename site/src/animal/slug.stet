@@ -119,6 +119,8 @@ pub fn Slug.tick(edit self, touches: [Touch]) -> List<Reaction> {
 
   var reactions = List<Reaction>()
   for done, touch in touches {
+    // The prover can find this by itself, but only by a long search.
+    invariant every felt in touches[..done] { not @nerves.is_ready(felt.spot) }
     invariant every spot in 0..ring.size {
       @skin.trust[spot] == trust_after(old @skin, spot, touches[..done])
     }

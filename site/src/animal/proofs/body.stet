@@ -85,6 +85,4 @@ proof fn slows_along_axis(speed: F64, added: F64, slowed: F64, hardest: F64) {
   require speed.abs() <= 1.0, 1e-20 <= hardest <= 1e4, added.abs() <= 27.0 * hardest
   require slowed.abs() <= (speed * glide + added).abs() * 1.000001 + 1e-30
   claim slowed.abs() <= 0.97 * speed.abs() + 30.0 * hardest
-
-  prove slowed.abs() <= 1e9
 }

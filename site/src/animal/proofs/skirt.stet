@@ -9,7 +9,8 @@ proof fn drag_is_small(travel: Vector, facing: Vector, grip: F64) {
 
   if is_within(travel, 2.0) and is_within(facing, 1.01) and grip.abs() <= 23.0 {
     spec distance = travel.x.abs() + travel.y.abs() + travel.z.abs() + 1e-12
-    prove 1e-13 <= distance <= 7.0
+
+    // Only the part of its travel that's face on counts, and that's no more than the whole.
     prove speed.abs() <= 1.02 * distance
     square_is_small(facing, grip, speed, distance)
   }
