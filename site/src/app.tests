@@ -346,6 +346,23 @@ test "letting go ends a stroke, on the animal and on the diagram" {
   expect reaction(tab)[2] == "Strength 30, where it could bear 15"
 }
 
+test "a stroke on the diagram ends if it's interrupted, or if the visitor leaves the tab" {
+  set_time_limit(2m)
+  tab = open_aquarium()
+  tab.finger_down(dial, 190.0, 105.0)
+  wait(200ms)
+  if each(true, false) {
+    tab.cancel_touch()
+  } else {
+    tab.hide()
+    tab.show()
+  }
+
+  // A second touch would have found that the spot could bear more.
+  wait(1s)
+  expect reaction(tab)[2] == "Strength 30, where it could bear 15"
+}
+
 test "its time stands still while the tab is hidden" {
   set_time_limit(2m)
   tab = open_aquarium()
