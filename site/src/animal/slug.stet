@@ -28,6 +28,12 @@ pub type Slug {
   }
 
 pub fn Slug.new(heading: F64 = 0.0) -> Slug {
+  // It starts with no speed, no pulses and no history.
+  claim result.body.is_at_rest() and result.skirt.is_still()
+  claim every spot in 0..ring.size {
+    result.nerves.is_ready(spot) and result.skin.trust[spot] == 0
+  }
+
   Slug { nerves: Ring(), pacemaker: Pacemaker(), skin: Skin(), skirt: Skirt(), body: Body(heading) }
 }
 
