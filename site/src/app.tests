@@ -115,6 +115,20 @@ test "scrubbing quickly with a fingertip is rough" {
   expect reaction(tab)[1..] == ["Too rough! It flinched.", "Strength 75, where it could bear 15"]
 }
 
+test "a gentle stroke from open water is still gentle when frames are slow" {
+  set_time_limit(2m)
+  tab = open_aquarium()
+  tab.point_at(sea, 160.0, 520.0)
+  tab.pointer_down()
+  for x in [280.0, 400.0] {
+    tab.point_at(sea, x, 520.0)
+    wait(200ms)
+  }
+
+  // That's 600 pixels a second, or 2.9 units, and each unit adds 3.75 to a fingertip's 30.
+  expect reaction(tab)[1..] == ["That tickles! It flinched.", "Strength 40, where it could bear 15"]
+}
+
 test "a touch that's interrupted stops stroking" {
   set_time_limit(2m)
   tab = open_aquarium()
