@@ -1,3 +1,5 @@
+import vectors { vec2 }
+
 test "the animal does the same at any frame rate" {
   var coarse = Tank(), fine = Tank()
   for _ in 0..8 { coarse.advance(1.0 / 4.0) }
@@ -61,6 +63,25 @@ test "whatever the frames, its animal is one that got the same taps on the same 
     }
 
     expect tank.slug == twin and tank.last_reaction == latest
+  }
+}
+
+type Briskness = Int where 0 <= it < 45
+
+test "whatever the frames, each touch of a steady stroke is as strong as its speed says" (
+  briskness: Briskness,
+  frames: List<(u8, Bool)>,
+) {
+  // Each unit a second adds 3.75 to a fingertip's 30.
+  speed = (F64(briskness) + 0.5) / 3.75
+  water: Aim = :canvas(vec2(0.0, 0.0), vec2(1280.0, 800.0))
+  var tank = Tank()
+  tank.hands.press(1, :fingertip, water)
+  for (length, is_on_animal) in frames {
+    seconds = F64(length) / 1024.0
+    tank.hands.move(1, if is_on_animal { :spot(30) } else { water }, speed * seconds)
+    tank.advance(seconds)
+    if tank.last_reaction is some(reaction) { expect reaction.touch.strength == 30 + briskness }
   }
 }
 
