@@ -117,16 +117,21 @@ test "scrubbing quickly with a fingertip is rough" {
 
 test "a gentle stroke from open water is still gentle when frames are slow" {
   set_time_limit(2m)
-  tab = open_aquarium()
-  tab.point_at(sea, 160.0, 520.0)
+  tab = open_tab("/")
+
+  // The longer frame is more than the animal lives through at once, and has room for two touches.
+  (rate, tolerance) = each((5, 15), (2, 18))
+  tab.set_frame_rate(rate)
+  wait(1s)
+  stride = 600.0 / F64(rate)
+  tab.point_at(sea, 400.0 - stride, 520.0)
   tab.pointer_down()
-  for x in [280.0, 400.0] {
-    tab.point_at(sea, x, 520.0)
-    wait(200ms)
-  }
+  tab.point_at(sea, 400.0, 520.0)
+  wait(1s / rate)
 
   // That's 600 pixels a second, or 2.9 units, and each unit adds 3.75 to a fingertip's 30.
-  expect reaction(tab)[1..] == ["That tickles! It flinched.", "Strength 40, where it could bear 15"]
+  expect reaction(tab)[1..]
+    == ["That tickles! It flinched.", "Strength 40, where it could bear {tolerance}"]
 }
 
 test "a touch that's interrupted stops stroking" {

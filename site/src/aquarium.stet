@@ -20,8 +20,12 @@ pub live is_calming = @is_circling and @tank.slug.pacemaker.is_calming
 // How many of the animal's seconds pass in one of ours.
 live pace = if @is_paused { 0.0 } else if @is_slow { 0.25 } else { 1.0 }
 
-// A hidden tab gets no frames, so a long gap counts as a short one.
-pub fn pass_time(seconds: F64) { @tank.advance(min(seconds, 0.25) * @pace) }
+pub fn pass_time(seconds: F64) {
+  @tank.hands.pass_time(seconds)
+
+  // A hidden tab gets no frames, so for the animal a long gap counts as a short one.
+  @tank.advance(min(seconds, 0.25) * @pace)
+}
 
 pub fn toggle_slow() { @is_slow = not @is_slow }
 
@@ -40,8 +44,7 @@ pub fn press(id: Int, aim: Aim) {
   @tank.hands.press(id, @tool, aim)
 }
 
-// The distance is scaled by the pace, or slow motion would make every stroke seem rough.
-pub fn move(id: Int, aim: Aim, distance: F64) { @tank.hands.move(id, aim, distance * @pace) }
+pub fn move(id: Int, aim: Aim, distance: F64) { @tank.hands.move(id, aim, distance) }
 
 pub fn lift(id: Int) { @tank.hands.lift(id) }
 

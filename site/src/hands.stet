@@ -1,5 +1,4 @@
 // The pointers and fingers that are down, and the touches that they give.
-import ./animal/pacemaker { ticks_per_second }
 import ./animal/ring { Spot }
 import ./animal/skin { Strength, Touch }
 import ./picture/camera { Point }
@@ -34,16 +33,25 @@ spec fn Tool.allows(self, strength: Strength) -> Bool {
 // A hand is over a pixel of a canvas that has this size, or else right on a spot.
 pub type Aim = canvas(pixel: Point, size: Point) | spot(Spot)
 
-// `traveled` is how far it has moved in the `ticks` since it last tried to touch.
 data Hand {
   id: Int,
   tool: Tool,
   aim: Aim,
+  // It has `traveled` this far in the `seconds` since its `speed` was last measured.
   traveled: F64 = 0.0,
-  ticks: Int = 0,
-  due_at: Int = 1,
+  seconds: F64 = 0.0,
+  speed: F64 = 0.0,
+  ticks_to_wait: Int = 0,
   is_new: Bool = true,
   is_lifted: Bool = false,
+}
+
+// One frame can run several ticks, and the later ones have nothing new to measure.
+fn Hand.measure_speed(edit self) {
+  if @seconds <= 0.0 { return }
+  @speed = @traveled / @seconds
+  @traveled = 0.0
+  @seconds = 0.0
 }
 
 pub type Hands { down: List<Hand> = [] }
@@ -70,6 +78,11 @@ pub fn Hands.lift(edit self, id: Int) {
   }
 }
 
+// Hands move in our time, not the animal's, so a stroke feels the same at any pace or frame rate.
+pub fn Hands.pass_time(edit self, seconds: F64) {
+  for edit hand in @down { hand.seconds += seconds }
+}
+
 // This tick's touches. `spot_under` says which spot of the animal is at an aim, if any.
 pub fn Hands.tick(edit self, spot_under: fn(Aim) -> Spot?) -> List<Touch> {
   // No touch comes from nowhere, and each is as gentle or as rough as its tool promises.
@@ -84,16 +97,13 @@ pub fn Hands.tick(edit self, spot_under: fn(Aim) -> Spot?) -> List<Touch> {
   var touches = List<Touch>()
   for edit hand in @down {
     hand.is_new = false
-    hand.ticks += 1
-    if hand.ticks < hand.due_at { continue }
+    hand.ticks_to_wait = max(hand.ticks_to_wait - 1, 0)
+    if hand.ticks_to_wait > 0 { continue }
 
-    speed = hand.traveled * F64(ticks_per_second) / F64(hand.ticks)
-    hand.traveled = 0.0
-    hand.ticks = 0
-    hand.due_at = 1
+    hand.measure_speed()
     spot = spot_under(hand.aim) else continue
-    touches.push(Touch { spot, strength: hand.tool.strength(speed) })
-    hand.due_at = hand.tool.interval
+    touches.push(Touch { spot, strength: hand.tool.strength(hand.speed) })
+    hand.ticks_to_wait = hand.tool.interval
   }
 
   touches

@@ -6,6 +6,7 @@ const water: Aim = :canvas(vec2(0.0, 0.0), vec2(100.0, 100.0))
 fn run(edit hands: Hands, ticks: Int) -> List<(Int, Int)> {
   var felt = List<(Int, Int)>()
   for _ in 0..ticks {
+    hands.pass_time(1.0 / 30.0)
     for touch in hands.tick(aim => if aim is :spot(spot) { spot } else { none }) {
       felt.push((touch.spot, touch.strength))
     }

@@ -80,6 +80,7 @@ test "whatever the frames, each touch of a steady stroke is as strong as its spe
   for (length, is_on_animal) in frames {
     seconds = F64(length) / 1024.0
     tank.hands.move(1, if is_on_animal { :spot(30) } else { water }, speed * seconds)
+    tank.hands.pass_time(seconds)
     tank.advance(seconds)
     if tank.last_reaction is some(reaction) { expect reaction.touch.strength == 30 + briskness }
   }
