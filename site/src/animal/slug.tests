@@ -161,3 +161,23 @@ test "a flinch clenches the touched side, more for a stronger touch and less wit
   expect clenches[0] == 0.0
   for i in 1..clenches.size { expect clenches[i] > clenches[i - 1] }
 }
+
+// Taps it after each pause. The taps of 90 flinch, and those of 5 don't.
+fn tap(edit slug: Slug, taps: [(Int, Spot, Strength)]) {
+  for (pause, spot, strength) in taps {
+    swim(edit slug, pause - 1)
+    _ = slug.tick([Touch { spot, strength }])
+  }
+}
+
+test "the beat that ends calming doesn't set a pulse circling again" {
+  var slug = Slug()
+  swim(edit slug, 90)
+  tap(edit slug, [(24, 63, 90), (24, 63, 5), (25, 62, 90), (11, 63, 90)])
+  tap(edit slug, [(11, 64, 5), (11, 62, 90), (11, 65, 5)])
+  swim(edit slug, 11)
+  expect slug.pacemaker.circling_ticks > cell.rest_ticks
+  slug.calm()
+  swim(edit slug, 900)
+  expect slug.nerves.pulses().surplus() == 0
+}
