@@ -63,3 +63,24 @@ test "the head skips a beat that could only go one way" {
   nerves.excite(each(2, 118))
   expect run(edit pacemaker, edit nerves, 25) == [24]
 }
+
+test "wherever the pulses are when it's due, a beat never leaves one circling" (
+  touches: List<(ring.Spot, u8)>,
+) {
+  // Firing each spot twice sends pulses in close pairs, which leave a beat the least room.
+  var nerves = Ring()
+  for (spot, gap) in touches {
+    nerves.excite(spot)
+    for _ in 0..10 + gap % 4 { nerves.tick() }
+    nerves.excite(spot, reach: gap / 4 % 3)
+    for _ in 0..10 { nerves.tick() }
+
+    var later = copy nerves
+    for _ in 0..ring.size / 2 {
+      var pacemaker = Pacemaker(), beaten = copy later
+      _ = run(edit pacemaker, edit beaten, 11)
+      expect beaten.pulses().surplus() == nerves.pulses().surplus()
+      later.tick()
+    }
+  }
+}
