@@ -1,6 +1,6 @@
 // The cell at the head fires on a steady beat. Each beat sends a pulse down both sides, and the two
 // cancel at the tail.
-import ./ring { Ring, head }
+import ./ring { Pulses, Ring, head }
 
 pub const ticks_per_second = 30
 pub const beat_ticks = 24
@@ -29,11 +29,11 @@ pub fn Pacemaker.calm(edit self) {
 pub fn Pacemaker.tick(edit self, nerves: Ring) -> Bool {
   claim keeps_time(old self, self, result)
 
-  // With nothing circling, it beats whenever that's due, unless the beat could only go one way.
+  // With nothing circling, it beats whenever that's due and the cells on both sides are ready.
   spec is_circling = nerves.pulses().surplus() != 0
-  spec is_even = nerves.is_ready(1) == nerves.is_ready(ring.size - 1)
+  spec is_clear = nerves.is_ready(1) and nerves.is_ready(ring.size - 1)
   claim @circling_ticks == if is_circling { old @circling_ticks + 1 } else { 0 }
-  claim if not is_circling { result == (old @until_beat <= 1 and is_even) }
+  claim if not is_circling { result == (old @until_beat <= 1 and is_clear) }
 
   surplus = nerves.pulses().surplus()
   if surplus != 0 {
@@ -52,8 +52,8 @@ pub fn Pacemaker.tick(edit self, nerves: Ring) -> Bool {
   // calming is only over once it has stayed even for a whole beat.
   @is_calming = false
 
-  // A beat that could only go one way would start a pulse circling.
-  nerves.pulses_from(head).surplus() == 0
+  // Any other beat could go just one way, or block a pulse that's arriving, and leave one circling.
+  nerves.pulses_from(head) == Pulses { clockwise: 1, counterclockwise: 1 }
 }
 
 // What the head may do in one tick. While pulses circle it holds its beat, and only fires to calm

@@ -1,5 +1,3 @@
-import ./ring { Pulses }
-
 // Runs the ring with its pacemaker, and returns the ticks on which the head tried to fire.
 fn run(edit pacemaker: Pacemaker, edit nerves: Ring, ticks: Int) -> List<Int> {
   var beats = List<Int>()
@@ -64,6 +62,14 @@ test "the head skips a beat that could only go one way" {
   expect run(edit pacemaker, edit nerves, 25) == [24]
 }
 
+// Each cell is within one tick of its neighbors, so no pulse can die against a resting cell.
+fn is_settled(nerves: Ring) -> Bool {
+  ring.all_spots.all(spot => {
+    (one, other) = (nerves.cells[spot], nerves.cells[ring.clockwise_of(spot)])
+    one == other or one == other.next(true) or other == one.next(true)
+  })
+}
+
 test "wherever the pulses are when it's due, a beat never leaves one circling" (
   touches: List<(ring.Spot, u8)>,
 ) {
@@ -73,7 +79,7 @@ test "wherever the pulses are when it's due, a beat never leaves one circling" (
     nerves.excite(spot)
     for _ in 0..10 + gap % 4 { nerves.tick() }
     nerves.excite(spot, reach: gap / 4 % 3)
-    for _ in 0..10 { nerves.tick() }
+    while not is_settled(nerves) { nerves.tick() }
 
     var later = copy nerves
     for _ in 0..ring.size / 2 {
