@@ -31,6 +31,23 @@ test "it can be set twirling at any moment of its beat, and again just after it'
   }
 }
 
+fn Tank.tap(edit self, tool: Tool, spot: Spot, ticks: Int) {
+  @hands.press(1, tool, :spot(spot))
+  @hands.lift(1)
+  for _ in 0..ticks { @tick() }
+}
+
+test "a twirl isn't forgotten because of a pulse that's about to die" {
+  var tank = Tank()
+  for _ in 0..16 { tank.tick() }
+  tank.tap(:fingertip, 75, 9)
+  tank.tap(:fingertip, 56, 4)
+  expect tank.circling() is none
+  tank.twirl()
+  tank.advance(6.0)
+  expect tank.circling() is not none
+}
+
 // A frame lasts this many 1,024ths of a second, so that frames add up exactly.
 type Step = frame(u8) | tap(Tool, Spot) | calm
 
