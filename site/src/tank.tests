@@ -48,6 +48,23 @@ test "a twirl isn't forgotten because of a pulse that's about to die" {
   expect tank.circling() is not none
 }
 
+test "after any taps, a twirl that's on offer leaves a pulse circling" (
+  near: Spot,
+  taps: List<(Tool, u8, u8)>,
+) {
+  set_time_limit(2m)
+  var tank = Tank()
+  for (tool, offset, ticks) in taps {
+    // Taps that are close together make pulses that soon die, which the count can't tell apart.
+    tank.tap(tool, (near + offset % 24) % 120, 1 + ticks % 12)
+    if tank.circling() is not none { continue }
+    var twirled = copy tank
+    twirled.twirl()
+    twirled.advance(4.0)
+    expect twirled.circling() is not none
+  }
+}
+
 // A frame lasts this many 1,024ths of a second, so that frames add up exactly.
 type Step = frame(u8) | tap(Tool, Spot) | calm
 
