@@ -66,6 +66,7 @@ pub fn Tank.twirl(edit self) { @wants_twirl = true }
 pub fn Tank.calm(edit self) {
   claim @events == old @events + [Event.calm]
 
+  @wants_twirl = false
   @slug.calm()
   @events = proof_only(@events + [Event.calm])
 }
@@ -113,7 +114,11 @@ fn Tank.spot_under(self, aim: Aim) -> Spot? {
 }
 
 fn Tank.twirling_touches(edit self) -> List<Touch> {
-  if @slug.nerves.pulses().surplus() != 0 { @wants_twirl = false }
+  // Dying pulses can keep the count uneven for a while, so it's only done once that has lasted.
+  if @slug.nerves.pulses().surplus() != 0 {
+    if @slug.pacemaker.circling_ticks > ticks_per_second { @wants_twirl = false }
+    return []
+  }
 
   // Until the head has finished calming, it would stop the new pulses too.
   if not @wants_twirl or @slug.pacemaker.is_calming { return [] }

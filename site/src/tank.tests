@@ -31,6 +31,16 @@ test "it can be set twirling at any moment of its beat, and again just after it'
   }
 }
 
+test "calming it as soon as it twirls leaves it calm" {
+  var tank = Tank()
+  for _ in 0..each(0..24) { tank.tick() }
+  tank.twirl()
+  while tank.circling() is none { tank.tick() }
+  tank.calm()
+  tank.advance(15.0)
+  expect tank.circling() is none
+}
+
 fn Tank.tap(edit self, tool: Tool, spot: Spot, ticks: Int) {
   @hands.press(1, tool, :spot(spot))
   @hands.lift(1)
