@@ -382,6 +382,17 @@ test "a stroke on the diagram ends if it's interrupted, or if the visitor leaves
   expect reaction(tab)[2] == "Strength 30, where it could bear 15"
 }
 
+test "a stroke ends when the mouse opens the browser's menu" {
+  set_time_limit(2m)
+  tab = open_aquarium()
+  tab.point_at(sea, 720.0, 520.0)
+  tab.pointer_down()
+  wait(200ms)
+  tab.fire_event(sea, "contextmenu")
+  wait(1s)
+  expect reaction(tab)[2] == "Strength 30, where it could bear 15"
+}
+
 test "its time stands still while the tab is hidden" {
   set_time_limit(2m)
   tab = open_aquarium()
