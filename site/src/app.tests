@@ -356,6 +356,28 @@ test "on a small phone, only the controls and the diagram keep a tap from the an
   expect becomes_true(1s, () => tab.count(css(".toast")) == 0)
 }
 
+type Ending = release | menu | leaving
+
+test "however the mouse stops, its stroke ends, on the animal and on the diagram" {
+  set_time_limit(2m)
+  tab = open_aquarium()
+  (target, x, y) = each((sea, 720.0, 520.0), (dial, 190.0, 105.0))
+  tab.point_at(target, x, y)
+  tab.pointer_down()
+  wait(200ms)
+  match each(Ending.all) {
+    :release => tab.pointer_up()
+    :menu => tab.fire_event(target, "contextmenu")
+    :leaving => {
+      tab.hide()
+      tab.show()
+    }
+  }
+
+  wait(1s)
+  expect reaction(tab)[2] == "Strength 30, where it could bear 15"
+}
+
 test "letting go ends a stroke, on the animal and on the diagram" {
   set_time_limit(2m)
   tab = open_aquarium()
@@ -382,15 +404,15 @@ test "a stroke on the diagram ends if it's interrupted, or if the visitor leaves
   expect reaction(tab)[2] == "Strength 30, where it could bear 15"
 }
 
-test "a stroke ends when the mouse opens the browser's menu" {
+// A phone sends contextmenu for a long press, and opens no menu over a canvas.
+test "a finger that's held goes on stroking when the browser asks about a menu" {
   set_time_limit(2m)
   tab = open_aquarium()
-  tab.point_at(sea, 720.0, 520.0)
-  tab.pointer_down()
+  tab.finger_down(dial, 190.0, 105.0)
   wait(200ms)
-  tab.fire_event(sea, "contextmenu")
+  tab.fire_event(dial, "contextmenu")
   wait(1s)
-  expect reaction(tab)[2] == "Strength 30, where it could bear 15"
+  expect reaction(tab)[1] == "It's used to that here."
 }
 
 test "its time stands still while the tab is hidden" {
