@@ -1,5 +1,6 @@
 import widgets/toasts
 import widgets/tooltips
+import ./aquarium
 import ./dock { Dock }
 import ./field_notes { Hint }
 import ./keys
@@ -8,7 +9,7 @@ import ./readout { Readout }
 import ./stage { Stage }
 
 view Page() {
-  <main class="dark" on.keydown={keys.press(event)}>
+  <main class="dark" on.keydown={keys.press(event)} on.contextmenu={aquarium.lift_mouse()}>
     <Stage/>
     <header><h1>"The Ruffled Sea Slug"</h1><Hint/></header>
     <aside class="glass"><NervePanel/><Readout/></aside>

@@ -3,8 +3,9 @@ import ./animal/ring { Spot }
 import ./hands { Aim, Hands, Tool }
 import ./tank { Tank }
 
-// No pointer has this id.
+// These hands have ids that no finger or pen has.
 const keyboard = -2
+const mouse = -3
 
 pub var tank = Tank()
 pub var tool = Tool.fingertip
@@ -38,6 +39,10 @@ pub fn twirl_or_calm() {
   if @is_circling { @tank.calm() } else { @tank.twirl() }
 }
 
+pub fn hand_of(event: PointerEvent) -> Int {
+  if event.touch or event.pen { event.id } else { mouse }
+}
+
 pub fn press(id: Int, aim: Aim) {
   @is_paused = false
   if id != keyboard { @marker = none }
@@ -47,6 +52,9 @@ pub fn press(id: Int, aim: Aim) {
 pub fn move(id: Int, aim: Aim, distance: F64) { @tank.hands.move(id, aim, distance) }
 
 pub fn lift(id: Int) { @tank.hands.lift(id) }
+
+// A button that's let go over the browser's menu is never reported.
+pub fn lift_mouse() { lift(mouse) }
 
 pub fn move_marker(steps: Int) {
   @marker = ((@marker else ring.head) + steps).floor_mod(ring.size)

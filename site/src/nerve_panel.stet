@@ -1,7 +1,7 @@
 // The diagram of the nerve ring, which can be touched just as the animal can.
 import browser
 import vectors { vec2 }
-import ./aquarium
+import ./aquarium { hand_of }
 import ./hands { Aim }
 import ./picture/dial
 import ./words
@@ -20,10 +20,10 @@ pub view NervePanel() {
       height="440"
       role="img"
       aria-label="A diagram of the nerve ring, with the head at the top"
-      on.pointerdown={if event.button == 0 { aquarium.press(event.id, aim_of(event)) }}
-      on.pointermove={aquarium.move(event.id, aim_of(event), distance_moved(event))}
-      on.pointerup={aquarium.lift(event.id)}
-      on.pointercancel={aquarium.lift(event.id)}
+      on.pointerdown={if event.button == 0 { aquarium.press(hand_of(event), aim_of(event)) }}
+      on.pointermove={aquarium.move(hand_of(event), aim_of(event), distance_moved(event))}
+      on.pointerup={aquarium.lift(hand_of(event))}
+      on.pointercancel={aquarium.lift(hand_of(event))}
       on.mount={await animate(element)}
     ></canvas>
     <div>

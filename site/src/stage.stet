@@ -2,7 +2,7 @@
 import browser
 import vectors { vec2 }
 import ./animal/shape
-import ./aquarium
+import ./aquarium { hand_of }
 import ./hands { Aim }
 import ./picture/camera { Camera }
 import ./picture/scene { Painter }
@@ -15,10 +15,10 @@ pub view Stage() {
     id="sea"
     role="img"
     aria-label="A scarlet sea slug, swimming"
-    on.pointerdown={if event.button == 0 { aquarium.press(event.id, aim_of(event)) }}
-    on.pointermove={aquarium.move(event.id, aim_of(event), distance_moved(event))}
-    on.pointerup={aquarium.lift(event.id)}
-    on.pointercancel={aquarium.lift(event.id)}
+    on.pointerdown={if event.button == 0 { aquarium.press(hand_of(event), aim_of(event)) }}
+    on.pointermove={aquarium.move(hand_of(event), aim_of(event), distance_moved(event))}
+    on.pointerup={aquarium.lift(hand_of(event))}
+    on.pointercancel={aquarium.lift(hand_of(event))}
     on.mount={await animate(element)}
   ></canvas>
 }
