@@ -218,6 +218,15 @@ test "the keyboard can aim past the head, choose a tool and touch" {
   expect tab.attribute("Feather", "aria-pressed") == "true"
 }
 
+test "holding C down doesn't calm the twirl that it began" {
+  set_time_limit(2m)
+  tab = open_aquarium()
+  tab.key_down("c")
+  wait(800ms)
+  tab.key_repeat("c")
+  expect tab.texts(css(".twirl")) == ["Calm it"]
+}
+
 test "a pause stops its time, slow motion quarters it, and a touch ends a pause" {
   set_time_limit(2m)
   tab = open_aquarium()
