@@ -34,6 +34,12 @@ fn reaction(tab: BrowserTab) -> List<Text> { tab.texts(css("#reaction h2, #react
 
 fn nerves(tab: BrowserTab) -> List<Text> { tab.texts(css("#nerves p")) }
 
+// What the twirling button says, and which of the others are on.
+fn controls(tab: BrowserTab) -> (List<Text>, List<Text?>) {
+  labels = ["Feather", "Fingertip", "Poke", "Slow motion", "Pause"]
+  (tab.texts(css(".twirl")), labels.map(label => tab.attribute(label, "aria-pressed")))
+}
+
 // The pixel of the diagram that's toward a spot, at this share of its radius.
 fn dial_point(tab: BrowserTab, spot: Int, share: F64 = 0.78) -> (F64, F64) {
   radius = tab.bounding_box(dial).width / 2.0
@@ -218,13 +224,35 @@ test "the keyboard can aim past the head, choose a tool and touch" {
   expect tab.attribute("Feather", "aria-pressed") == "true"
 }
 
-test "holding C down doesn't calm the twirl that it began" {
+test "holding a key down leaves the controls as one press of it did" {
   set_time_limit(2m)
   tab = open_aquarium()
-  tab.key_down("c")
-  wait(800ms)
-  tab.key_repeat("c")
-  expect tab.texts(css(".twirl")) == ["Calm it"]
+  for key in ["c", "1", "2", "3", "s", "p"] {
+    before = controls(tab)
+    tab.key_down(key)
+    if key == "c" { wait(800ms) }
+    pressed = controls(tab)
+    tab.key_repeat(key)
+    tab.key_up(key)
+    expect pressed != before and controls(tab) == pressed
+  }
+}
+
+test "holding an arrow or T down goes on aiming or touching" {
+  set_time_limit(2m)
+  tab = open_aquarium()
+  for key in ["right", "t"] {
+    tab.key_down(key)
+    tab.key_repeat(key)
+    tab.key_up(key)
+  }
+
+  wait(200ms)
+  expect reaction(tab) == [
+    "Last touch: right shoulder",
+    "That tickles! It flinched.",
+    "Strength 30, where it could bear 18",
+  ]
 }
 
 test "a pause stops its time, slow motion quarters it, and a touch ends a pause" {
