@@ -21,6 +21,9 @@ var listener = shortcuts.Listener()
 
 pub fn press(event: KeyEvent) {
   chosen = @listener.press(event, commands) else return
+
+  // A held key goes on aiming or touching. Anything else would undo itself.
+  if event.repeat and chosen is not (:aim(_) | :touch) { return }
   match chosen {
     :aim(steps) => aquarium.move_marker(steps)
     :touch => aquarium.touch_marker()
