@@ -331,6 +331,13 @@ test "on a phone, the panels fit and leave the animal free to be tapped" {
   }
 }
 
+test "in a small square window, the diagram isn't drawn over the words" {
+  set_time_limit(2m)
+  tab = open_aquarium()
+  tab.resize(500, 500)
+  expect not tab.bounding_box(dial).overlaps(tab.bounding_box(css("#reaction")))
+}
+
 test "on a phone, the far side can be tapped while two discoveries are announced" {
   set_time_limit(2m)
   tab = open_aquarium()
