@@ -331,11 +331,20 @@ test "on a phone, the panels fit and leave the animal free to be tapped" {
   }
 }
 
-test "in a small square window, the diagram isn't drawn over the words" {
+// The camera counts a square as tall. These sizes fall on each side of the style sheet's limits.
+test "a square window of any size is laid out as a tall one" {
   set_time_limit(2m)
   tab = open_aquarium()
-  tab.resize(500, 500)
-  expect not tab.bounding_box(dial).overlaps(tab.bounding_box(css("#reaction")))
+  parts = css("aside, #dial, #reaction, #hint, footer .glass")
+  for side in [400, 500, 576, 600, 750, 800, 1250] {
+    tab.resize(side, side)
+    square = tab.bounding_boxes(parts)
+    expect not tab.bounding_box(dial).overlaps(tab.bounding_box(css("#reaction")))
+    tab.resize(side - 1, side)
+    for i, box in tab.bounding_boxes(parts) {
+      expect box.y == square[i].y and (box.x - square[i].x).abs() <= 1.0
+    }
+  }
 }
 
 test "on a phone, the far side can be tapped while two discoveries are announced" {
