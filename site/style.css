@@ -241,7 +241,7 @@ dialog h2 { font: italic 1.6rem var(--font-heading) }
 
 /* A smaller window has room for just the newest announcement. */
 
-@media (max-width: 75rem), (max-height: 48rem), (max-aspect-ratio: 1/1) {
+@media (max-width: 75rem), (max-height: 48rem), (orientation: portrait) {
   .toast {
     gap: 0.25rem;
     margin: 0;
@@ -255,7 +255,7 @@ dialog h2 { font: italic 1.6rem var(--font-heading) }
 
 /* In a tall window, the instruments lie in a strip above the controls. */
 
-@media (max-aspect-ratio: 1/1) {
+@media (orientation: portrait) {
   aside {
     inset: auto 0.75rem 5.25rem;
     grid-template-columns: 5.75rem 1fr;
@@ -285,7 +285,7 @@ dialog h2 { font: italic 1.6rem var(--font-heading) }
   main:has(.toast) h1 { opacity: 0 }
 }
 
-@media (max-aspect-ratio: 1/1), (max-height: 36rem) {
+@media (orientation: portrait), (max-height: 36rem) {
   aside h2, #nerves .detail { display: none }
 
   #reaction {
@@ -310,11 +310,11 @@ dialog h2 { font: italic 1.6rem var(--font-heading) }
   .twirl { min-width: 6rem }
 }
 
-@media (max-width: 46rem) and (max-aspect-ratio: 1/1) {
+@media (max-width: 46rem) and (orientation: portrait) {
   aside { bottom: 7.9rem }
 }
 
-@media (max-height: 36rem) and (min-aspect-ratio: 1/1) {
+@media (max-height: 36rem) and (orientation: landscape) {
   #hint { max-width: 12rem }
 
   aside {
