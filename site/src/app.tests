@@ -195,6 +195,27 @@ test "it can be set twirling, and calmed, even by a double click" {
   expect nerves(tab) == ["Every pulse meets another.", "They cancel in pairs."]
 }
 
+test "a twirl isn't shown as the last touch" {
+  set_time_limit(2m)
+  tab = open_aquarium()
+  tab.click("Twirl it")
+  wait(4s)
+  expect nerves(tab)[0] == "2 pulses are circling."
+  expect reaction(tab) == untouched
+}
+
+test "a twirl leaves the visitor's last touch on show" {
+  set_time_limit(2m)
+  tab = open_aquarium()
+  tab.press("t")
+  wait(2s)
+  tab.click("Twirl it")
+  wait(4s)
+  expect nerves(tab)[0].ends_with(" circling.")
+  expect reaction(tab)
+    == ["Last touch: head", "That tickles! It flinched.", "Strength 30, where it could bear 15"]
+}
+
 test "a discovery is announced and noted, and the hint moves on" {
   set_time_limit(2m)
   tab = open_aquarium()
