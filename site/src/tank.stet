@@ -39,6 +39,7 @@ pub type Tank {
   // Its past is never undone.
   claim every method { (old @events).is_prefix_of(@events) }
   claim every pub method except [advance, calm] { identical(@slug, old @slug) }
+  claim every pub method except [advance] { @last_reaction == old @last_reaction }
 
 // The animal is already swimming when it's first seen.
 pub fn Tank.new() -> Tank {
@@ -92,6 +93,16 @@ pub fn Tank.advance(edit self, seconds: F64) {
 fn Tank.tick(edit self) {
   claim @ticks == old @ticks + 1 and @events.size == old @events.size + 1
   claim identical(@last_pose, (old @slug).body.pose)
+
+  // The last touch is the latest that a hand gave, with what the animal made of it.
+  claim any Hands.tick(_, _) returned given {
+    if given.is_empty() {
+      @last_reaction == old @last_reaction
+    } else {
+      @last_reaction?.touch == given.last()
+        and any Slug.tick(_, _) returned felt { @last_reaction == felt.get(given.size - 1) }
+    }
+  }
 
   var reaching = @hands
   touches = reaching.tick(aim => @spot_under(aim)) + @twirling_touches()

@@ -75,6 +75,20 @@ test "after any taps, a twirl that's on offer leaves a pulse circling" (
   }
 }
 
+test "on every tick of a twirl, the last touch is the visitor's own" (tool: Tool, spot: Spot) {
+  var tank = Tank()
+  tank.twirl()
+
+  // The twirl's touches come on one of these ticks, so one of the taps shares a tick with them.
+  while tank.circling() is none {
+    var tapped = copy tank
+    tapped.tap(tool, spot, 1)
+    expect tapped.last_reaction?.touch == Touch { spot, strength: tool.lightest }
+    tank.tick()
+    expect tank.last_reaction is none
+  }
+}
+
 // A frame lasts this many 1,024ths of a second, so that frames add up exactly.
 type Step = frame(u8) | tap(Tool, Spot) | calm
 
