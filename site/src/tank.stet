@@ -22,6 +22,7 @@ pub type Tank {
   pub readonly wake: Wake = Wake(),
   pub readonly journal: Journal = Journal(),
   pub hands: Hands = Hands(),
+  // What came of the visitor's latest touch. A twirl's touches aren't theirs.
   pub readonly last_reaction: Reaction? = none,
   wants_twirl: Bool = false,
   last_pose: Pose,
@@ -105,14 +106,15 @@ fn Tank.tick(edit self) {
   }
 
   var reaching = @hands
-  touches = reaching.tick(aim => @spot_under(aim)) + @twirling_touches()
+  by_hand = reaching.tick(aim => @spot_under(aim))
   @hands = reaching
+  touches = by_hand + @twirling_touches()
 
   @ticks += 1
   @last_pose = @slug.body.pose
   reactions = @slug.tick(touches)
   @events = proof_only(@events + [Event.tick(touches)])
-  if reactions.last() is some(reaction) { @last_reaction = reaction }
+  if reactions[..by_hand.size].last() is some(reaction) { @last_reaction = reaction }
   @journal.observe(@slug, reactions)
   @wake.tick(@slug, reactions)
 }
