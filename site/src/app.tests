@@ -12,6 +12,7 @@ with test_tabs
 const sea = css("#sea")
 const dial = css("#dial")
 const white = TestColor { r: 255, g: 255, b: 255, a: 255 }
+const gold = TestColor { r: 255, g: 201, b: 77, a: 255 }
 const untouched: List<Text> = ["Last touch", "Nothing has touched it yet."]
 
 // Every frame is painted in software, so there are few of them.
@@ -178,8 +179,31 @@ test "the diagram can be stroked, and shows trust only there" {
   // Nine touches came before the last, and each earned three points.
   expect reaction(tab)
     == ["Last touch: left hip", "It's used to that here.", "Strength 30, where it could bear 42"]
-  expect dial_color(tab, 75, share: 0.9) == TestColor { r: 255, g: 201, b: 77, a: 255 }
+  expect dial_color(tab, 75, share: 0.9) == gold
   expect dial_color(tab, 75, share: 0.98).a == 0 and dial_color(tab, 45, share: 0.9).a == 0
+}
+
+const trusting_left: List<Text> = [
+  "Last touch: left side",
+  "It's used to that here.",
+  "Strength 30, where it could bear 60",
+]
+
+fn press_left_side(tab: BrowserTab) {
+  (x, y) = dial_point(tab, 90)
+  tab.point_at(dial, x, y)
+  tab.pointer_down()
+}
+
+test "a stroke that's swept far off the diagram stops touching" {
+  set_time_limit(2m)
+  tab = open_aquarium()
+  press_left_side(tab)
+  wait(4s)
+  expect reaction(tab) == trusting_left
+  tab.point_at(sea, 100.0, 150.0)
+  wait(2s)
+  expect reaction(tab) == trusting_left and dial_color(tab, 90, share: 0.9) == gold
 }
 
 test "it can be set twirling, and calmed, even by a double click" {
