@@ -1,7 +1,7 @@
 import test_tabs {
   BoundingBox, BrowserTab, TestColor, becomes_true, css, open_blank_tab, open_tab, wait,
 }
-import vectors { vec3 }
+import vectors { vec2, vec3 }
 import ./animal/shape
 import ./picture/camera { Camera, Point }
 import ./picture/figure { Figure }
@@ -204,6 +204,91 @@ test "a stroke that's swept far off the diagram stops touching" {
   tab.point_at(sea, 100.0, 150.0)
   wait(2s)
   expect reaction(tab) == trusting_left and dial_color(tab, 90, share: 0.9) == gold
+}
+
+// Until a spot's trust is full, each gentle touch changes the figures.
+fn is_being_touched(tab: BrowserTab) -> Bool {
+  before = reaction(tab)
+  wait(200ms)
+  reaction(tab) != before
+}
+
+test "on every side and corner, a stroke touches only within 24 pixels of the diagram" {
+  set_time_limit(2m)
+  tab = open_aquarium()
+  if each(false, true) { tab.resize(600, 900) }
+  tab.click("Feather")
+  press_left_side(tab)
+  half = tab.bounding_box(dial).width / 2.0
+  for (x, y) in [(-1, 0), (-1, -1), (0, -1), (1, -1), (1, 0), (1, 1), (0, 1), (-1, 1)] {
+    way = vec2(F64(x), F64(y))
+    for gap in [25.0, 23.0] {
+      at = vec2(half, half) + way * half + way.normalize_or_zero() * gap
+      tab.point_at(dial, at.x, at.y)
+      wait(200ms)
+      expect is_being_touched(tab) == (gap <= 24.0)
+    }
+  }
+}
+
+test "a stroke that slides slowly off the diagram stops, and begins again as it comes back" {
+  set_time_limit(2m)
+  tab = open_aquarium()
+  press_left_side(tab)
+  (_, y) = dial_point(tab, 90)
+  for step in 0..20 {
+    tab.point_at(dial, max(20.0 - 4.0 * F64(step), -20.0), y)
+    wait(200ms)
+  }
+
+  expect reaction(tab) == trusting_left
+
+  // Trust is full, so a touch out here would only show by its speed.
+  for x in [-30.0, -60.0, -30.0] {
+    tab.point_at(dial, x, y)
+    wait(200ms)
+    expect reaction(tab) == trusting_left
+  }
+
+  for x in [-20.0, -10.0] {
+    tab.point_at(dial, x, y)
+    wait(200ms)
+    expect reaction(tab)[1] == "It's used to that here."
+  }
+
+  // That's 50 pixels a second, or 0.7 units, and each unit adds 3.75 to a fingertip's 30.
+  expect reaction(tab)[2] == "Strength 32, where it could bear 60"
+}
+
+test "wherever a stroke strays from the diagram, and however briefly, it comes back as gentle" {
+  set_time_limit(2m)
+  tab = open_aquarium()
+  press_left_side(tab)
+  wait(200ms)
+  (x, y) = dial_point(tab, 90)
+  for stay in [0ms, 200ms, 600ms] {
+    // These are open water, the animal and a control.
+    for (away_x, away_y) in [(100.0, 150.0), (640.0, 400.0), (560.0, 760.0)] {
+      before = reaction(tab)
+      tab.point_at(sea, away_x, away_y)
+      wait(stay)
+      expect reaction(tab) == before
+      tab.point_at(dial, x, y)
+      expect is_being_touched(tab) and reaction(tab)[0] == "Last touch: left side"
+      expect reaction(tab)[2].starts_with("Strength 30,")
+    }
+  }
+}
+
+test "a stroke that began in the sea doesn't touch through the diagram" {
+  set_time_limit(2m)
+  tab = open_aquarium()
+  tab.point_at(sea, 100.0, 400.0)
+  tab.pointer_down()
+  (x, y) = dial_point(tab, 90)
+  tab.point_at(dial, x, y)
+  wait(400ms)
+  expect reaction(tab) == untouched
 }
 
 test "it can be set twirling, and calmed, even by a double click" {
