@@ -30,8 +30,9 @@ spec fn Tool.allows(self, strength: Strength) -> Bool {
   }
 }
 
-// A hand is over a pixel of a canvas that has this size, or else right on a spot.
-pub type Aim = canvas(pixel: Point, size: Point) | spot(Spot)
+// A hand is over a pixel of a canvas that has this size, or right on a spot, or else it has strayed
+// from the diagram.
+pub type Aim = canvas(pixel: Point, size: Point) | spot(Spot) | astray
 
 data Hand {
   id: Int,
@@ -67,8 +68,10 @@ pub fn Hands.press(edit self, id: Int, tool: Tool, aim: Aim) {
 pub fn Hands.move(edit self, id: Int, aim: Aim, distance: F64) {
   for edit hand in @down {
     if hand.id != id or hand.is_lifted { continue }
+
+    // The way out and the way back aren't part of the stroke, however far they go.
+    if hand.aim is not :astray and aim is not :astray { hand.traveled += distance }
     hand.aim = aim
-    hand.traveled += distance
   }
 }
 

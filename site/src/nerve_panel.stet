@@ -9,6 +9,9 @@ import ./words
 // The diagram is about this many of the sea's units wide, for judging the speed of a stroke.
 const units_across = 3.0
 
+// A stroke still touches when it's this many pixels outside the diagram's square.
+const leeway = 24.0
+
 pub view NervePanel() {
   live summary = words.pulses(aquarium.tank.circling())
   live detail = words.timing(aquarium.tank.circling())
@@ -35,7 +38,10 @@ pub view NervePanel() {
 }
 
 fn aim_of(event: PointerEvent) -> Aim {
-  :spot(dial.spot_toward(vec2(event.x - event.width / 2.0, event.y - event.height / 2.0)))
+  half = vec2(event.width, event.height) / 2.0
+  offset = vec2(event.x, event.y) - half
+  outside = (offset.abs() - half).max(vec2(0.0, 0.0)).length()
+  if outside <= leeway { :spot(dial.spot_toward(offset)) } else { :astray }
 }
 
 fn distance_moved(event: PointerEvent) -> F64 {

@@ -123,6 +123,7 @@ fn Tank.spot_under(self, aim: Aim) -> Spot? {
   match aim {
     :canvas(pixel, size) => Figure(self, size.x, size.y).spot_under(pixel)
     :spot(spot) => spot
+    :astray => none
   }
 }
 
