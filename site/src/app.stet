@@ -7,6 +7,10 @@ import ./keys
 import ./nerve_panel { NervePanel }
 import ./readout { Readout }
 import ./stage { Stage }
+import ./tank { Tank }
+
+// Only a reload brings a new animal.
+claim never uses Tank.new except [aquarium.tank_on_loading]
 
 view Page() {
   <main class="dark" on.keydown={keys.press(event)} on.contextmenu={aquarium.lift_mouse()}>

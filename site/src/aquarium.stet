@@ -7,7 +7,10 @@ import ./tank { Tank }
 const keyboard = -2
 const mouse = -3
 
-pub var tank = Tank()
+// This is just for the var's first value, since the claim in app.stet can't name a var.
+fn tank_on_loading() -> Tank { Tank() }
+
+pub var tank = tank_on_loading()
 pub var tool = Tool.fingertip
 pub var is_slow = false
 pub var is_paused = Window.matches_media("(prefers-reduced-motion: reduce)")

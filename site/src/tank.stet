@@ -39,6 +39,7 @@ pub type Tank {
   claim @ticks == @events.count(event => event is :tick(_))
   // Its past is never undone.
   claim every method { (old @events).is_prefix_of(@events) }
+  claim every method { (old @journal).notes.is_prefix_of(@journal.notes) }
   claim every pub method except [advance, calm] { identical(@slug, old @slug) }
   claim every pub method except [advance] { @last_reaction == old @last_reaction }
 
