@@ -291,6 +291,48 @@ test "a stroke that began in the sea doesn't touch through the diagram" {
   expect reaction(tab) == untouched
 }
 
+test "a second finger doesn't end the first one's stroke" {
+  set_time_limit(2m)
+  tab = open_aquarium()
+  (left, right) = (dial_point(tab, 90), dial_point(tab, 30))
+  tab.finger_down(dial, left.0, left.1)
+  tab.finger_down(dial, right.0, right.1, finger: 2)
+  wait(400ms)
+  tab.finger_up(finger: 2)
+  wait(4s)
+  expect reaction(tab) == trusting_left
+}
+
+test "two fingers press, move and lift separately, on either canvas" {
+  set_time_limit(2m)
+  tab = open_aquarium()
+  tab.press("1")
+  places = [
+    each((sea, 580.0, 260.0, "left"), (dial, 22.0, 105.0, "left")),
+    each((sea, 720.0, 520.0, "right"), (dial, 190.0, 105.0, "right")),
+  ]
+  for i, (target, x, y, _) in places { tab.finger_down(target, x, y, finger: i + 1) }
+  (lifted, kept) = each((0, 1), (1, 0))
+  (target, x, y, _) = places[lifted]
+  tab.finger_move(target, x + 4.0, y, finger: lifted + 1)
+  wait(200ms)
+  tab.finger_up(finger: lifted + 1)
+  wait(200ms)
+  expect is_being_touched(tab) and reaction(tab)[0].contains(places[kept].3)
+  tab.finger_up(finger: kept + 1)
+  expect not is_being_touched(tab)
+}
+
+test "a click or a key doesn't end a finger's stroke" {
+  set_time_limit(2m)
+  tab = open_aquarium()
+  tab.finger_down(dial, 22.0, 105.0)
+  click_at(tab, dial, 190.0, 105.0)
+  tab.press("t")
+  wait(400ms)
+  expect is_being_touched(tab) and reaction(tab)[0] == "Last touch: left side"
+}
+
 test "it can be set twirling, and calmed, even by a double click" {
   set_time_limit(2m)
   tab = open_aquarium()

@@ -46,6 +46,13 @@ pub fn hand_of(event: PointerEvent) -> Int {
   if event.touch or event.pen { event.id } else { mouse }
 }
 
+// No two pointers share a hand, and none shares the keyboard's. A browser's ids aren't negative.
+pub proof fn each_pointer_has_its_own_hand(one: PointerEvent, other: PointerEvent) {
+  require one.id >= 0 and other.id >= 0
+  claim hand_of(one) != keyboard
+  claim if (one.touch or one.pen) and one.id != other.id { hand_of(one) != hand_of(other) }
+}
+
 pub fn press(id: Int, aim: Aim) {
   @is_paused = false
   if id != keyboard { @marker = none }
