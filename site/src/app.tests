@@ -620,6 +620,21 @@ test "from phone to desktop, announcements stay clear of the animal, the hint an
   }
 }
 
+test "in a small window, nothing overlaps, leaves the window or covers the animal" {
+  set_time_limit(2m)
+  tab = open_aquarium()
+  (width, height) =
+    each((568, 300), (568, 320), (640, 360), (780, 300), (600, 580), (320, 550), (375, 550))
+  tab.resize(width, height)
+  tab.press("t")
+  wait(1s)
+  boxes = tab.bounding_boxes(css(".glass, .toast"))
+  for i, box in boxes {
+    expect box.x >= 0.0 and box.x + box.width <= F64(width)
+    expect not (boxes[..i] + hem_reach(width, height)).any(other => other.overlaps(box))
+  }
+}
+
 test "on a small phone, only the controls and the diagram keep a tap from the animal" {
   set_time_limit(2m)
   tab = open_aquarium()
