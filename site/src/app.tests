@@ -1,9 +1,7 @@
 import test_tabs {
   BoundingBox, BrowserTab, TestColor, becomes_true, css, open_blank_tab, open_tab, wait,
 }
-import vectors { vec2, vec3 }
-import ./animal/shape
-import ./picture/camera { Camera, Point }
+import vectors { vec2 }
 import ./picture/figure { Figure }
 import ./tank { Tank }
 
@@ -588,51 +586,6 @@ test "on a phone, the far side can be tapped while two discoveries are announced
   tab.finger_up()
   wait(200ms)
   expect tab.is_visible("Notes 3/7") and tab.has_text(css(".toast"), "But not there.")
-}
-
-// Pixels of the circle that the hem can reach, whichever way the animal faces.
-fn hem_reach(width: Int, height: Int) -> List<BoundingBox> {
-  lens = Camera { focus: shape.zero, width: F64(width), height: F64(height) }
-  List.filled_by(72, step => {
-    angle = F64(5 * step).to_radians()
-    at = lens.project(vec3(angle.cos(), angle.sin(), 0.0) * 1.7)
-    BoundingBox { x: at.x, y: at.y, width: 1.0, height: 1.0 }
-  })
-}
-
-test "from phone to desktop, announcements stay clear of the animal, the hint and the panels" {
-  set_time_limit(2m)
-  tab = open_aquarium()
-  for _ in 0..7 { tab.press("t") }
-  for key in ["right", "right", "right", "right", "right", "t"] { tab.press(key) }
-  wait(600ms)
-  expect tab.is_visible("Notes 3/7")
-
-  windows = [(360, 640), (390, 800), (640, 360), (844, 390), (768, 1024), (1024, 768), (1280, 800)]
-  for (width, height) in windows {
-    tab.resize(width, height)
-    expect tab.has_text(css(".toast"), "But not there.")
-    kept_clear = hem_reach(width, height) + tab.bounding_boxes(css(".glass, #hint"))
-    for toast in tab.bounding_boxes(css(".toast")) {
-      expect toast.x >= 0.0 and toast.x + toast.width <= F64(width) and toast.y >= 0.0
-      expect kept_clear.filter(box => box.overlaps(toast)) == []
-    }
-  }
-}
-
-test "in a small window, nothing overlaps, leaves the window or covers the animal" {
-  set_time_limit(2m)
-  tab = open_aquarium()
-  (width, height) =
-    each((568, 300), (568, 320), (640, 360), (780, 300), (600, 580), (320, 550), (375, 550))
-  tab.resize(width, height)
-  tab.press("t")
-  wait(1s)
-  boxes = tab.bounding_boxes(css(".glass, .toast"))
-  for i, box in boxes {
-    expect box.x >= 0.0 and box.x + box.width <= F64(width)
-    expect not (boxes[..i] + hem_reach(width, height)).any(other => other.overlaps(box))
-  }
 }
 
 test "on a small phone, only the controls and the diagram keep a tap from the animal" {

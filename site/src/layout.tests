@@ -1,0 +1,281 @@
+// In every window that's large enough, all of the page can be seen, and nothing covers the animal.
+import test_tabs { BoundingBox, BrowserTab, TestColor, becomes_true, css, open_blank_tab, wait }
+import ./animal/shape { Vector }
+import ./picture/camera { Camera }
+import ./picture/figure { Figure }
+import ./tank { Tank }
+
+with test_tabs
+
+const sea = css("#sea")
+
+const small_windows: List<(Int, Int)> = [
+  (568, 300), (568, 320), (640, 360), (780, 300), (600, 580), (320, 550), (375, 550),
+]
+
+// It's paused, until a touch or a twirl.
+fn open_window(width: Int, height: Int, pixel_ratio: F64 = 1.0) -> BrowserTab {
+  tab = open_blank_tab()
+  tab.set_reduced_motion(true)
+  tab.resize(width, height, pixel_ratio: pixel_ratio)
+  tab.visit("/")
+  tab.set_frame_rate(4)
+  wait(250ms)
+  tab
+}
+
+// `outline` has the farthest that the hem went from the focus in each direction. `shortest` is the
+// least that the animal measured from front to back, as a multiple of the camera's scale.
+data Room { outline: List<Vector>, shortest: F64 }
+
+// The ways to swim level that take the most room or the least. A stroke by the tail drives it
+// backward, with its longer end leading the focus.
+type Swim = undisturbed | twirling | stroked
+
+fn room_to_swim() -> Room {
+  var farthest = List.filled(120, (0.0, shape.zero)), shortest = F64.infinity()
+  for swim in Swim.all {
+    var tank = Tank()
+    if swim == :twirling { tank.twirl() }
+    if swim == :stroked { tank.hands.press(1, :feather, :spot(55)) }
+    for frame in 0..90 * 60 {
+      tank.advance(1.0 / 60.0)
+      if frame % 7 != 0 { continue }
+      figure = Figure(tank, 1000.0, 1000.0)
+      ahead = (figure.edge(0.0) - figure.edge(60.0)).xy().normalize_or_zero()
+      var front = 0.0, back = 0.0
+      for spot in 0..120 {
+        at = (figure.edge(F64(spot)).xy() - figure.camera.center()) / figure.camera.scale()
+        front = max(front, at.dot(ahead))
+        back = min(back, at.dot(ahead))
+        direction = (at.y.atan2(at.x).to_degrees() / 3.0).floor().to_int_clamped().floor_mod(120)
+        if at.length() > farthest[direction].0 {
+          tip = figure.pose.attitude.rotate(figure.pleat(F64(spot)).point(1.0))
+          farthest[direction] = (at.length(), figure.pose.position + tip - tank.focus)
+        }
+      }
+
+      shortest = min(shortest, front - back)
+    }
+  }
+
+  // Its tail has pointed every way.
+  expect farthest.all(((length, _)) => length > 1.6)
+  Room { outline: farthest.map(((_, point)) => point), shortest }
+}
+
+fn pixel_at(at: Vector) -> BoundingBox {
+  BoundingBox { x: at.x - 0.5, y: at.y - 0.5, width: 1.0, height: 1.0 }
+}
+
+fn is_inside(box: BoundingBox, outer: BoundingBox) -> Bool {
+  outer.x <= box.x
+    and box.x + box.width <= outer.x + outer.width
+    and outer.y <= box.y
+    and box.y + box.height <= outer.y + outer.height
+}
+
+// Each box has to be inside the outer one, and clear of the others.
+fn misfits(boxes: [BoundingBox], outer: BoundingBox) -> List<Text> {
+  var found = List<Text>()
+  for i, box in boxes {
+    if not is_inside(box, outer) { found.push("the box at {box.x}, {box.y} sticks out") }
+    if boxes[..i].any(other => other.overlaps(box)) {
+      found.push("the box at {box.x}, {box.y} overlaps another")
+    }
+  }
+
+  found
+}
+
+// Resizes the window, and says all that's wrong with its layout.
+fn faults(tab: BrowserTab, room: Room, width: Int, height: Int) -> List<Text> {
+  tab.resize(width, height)
+  whole = BoundingBox { x: 0.0, y: 0.0, width: F64(width), height: F64(height) }
+  parts = tab.bounding_boxes(css(".glass, h1, #hint, .toast"))
+  instruments = tab.bounding_boxes(css("aside, #dial, .verdict, #reaction .detail"))
+  var found = misfits(parts, whole) + misfits(instruments[1..], instruments[0])
+  if instruments.size < 4 { found.push("an instrument is missing") }
+  if tab.overflows_horizontally(css(".glass, .glass p, footer button, h1, #hint, .toast")) {
+    found.push("some words are cut off")
+  }
+
+  lens = Camera { focus: shape.zero, width: F64(width), height: F64(height) }
+  hem = room.outline.map(point => pixel_at(lens.project(point)))
+  if not hem.all(pixel => is_inside(pixel, whole)) { found.push("the animal sticks out") }
+  for part in parts {
+    if hem.any(pixel => pixel.overlaps(part)) {
+      found.push("the box at {part.x}, {part.y} covers the animal")
+    }
+  }
+
+  if room.shortest * lens.scale() < F64(min(width, height)) / 2.0 {
+    found.push("the animal is too small")
+  }
+
+  found.map(fault => "At {width} by {height}, {fault}.")
+}
+
+test "in a small window, a first touch's verdict, figures and announcement can all be read" {
+  set_time_limit(4m)
+  room = room_to_swim()
+  for (width, height) in small_windows {
+    tab = open_window(width, height)
+    tab.press("t")
+    wait(1s)
+    expect tab.texts(css("#reaction p"))
+      == ["That tickles! It flinched.", "Strength 30, where it could bear 15"]
+    expect tab.has_text(css(".toast"), "Ticklish.")
+    expect faults(tab, room, width, height) == []
+    tab.close()
+  }
+}
+
+// These are the smallest sizes, and those on each side of the style sheet's limits.
+const widths = [320, 359, 415, 416, 544, 545, 568, 672, 673, 736, 737, 1279, 1280, 2560]
+const heights = [300, 550, 576, 577, 640, 641, 704, 705, 768, 769, 1440]
+
+const common_windows: List<(Int, Int)> = [
+  (360, 640), (390, 800), (640, 360), (844, 390), (768, 1024), (1024, 768), (1280, 800),
+]
+
+// At each width, it also tries the shapes at which the layout changes.
+fn windows_to_try() -> List<(Int, Int)> {
+  all = widths.flat_map(width => {
+    turning = [(width * 2 - 1) / 3, (width * 2 - 1) / 3 + 1, width - 1, width]
+    (heights[..] + turning).map(height => (width, height))
+  })
+
+  common_windows + all.filter(((width, height)) => {
+    if width > height { width >= 568 and height >= 300 } else { height >= 550 }
+  })
+}
+
+test "in any window, the title, the panels and the animal each have their own room" {
+  set_time_limit(5m)
+  room = room_to_swim()
+  tab = open_window(568, 300)
+  for (width, height) in windows_to_try() { expect faults(tab, room, width, height) == [] }
+}
+
+test "in any window, there's room for announcements too" {
+  set_time_limit(5m)
+  room = room_to_swim()
+  tab = open_window(568, 300)
+  for _ in 0..7 { tab.press("t") }
+  for key in ["right", "right", "right", "right", "right", "t"] { tab.press(key) }
+  wait(1s)
+  for (width, height) in windows_to_try() { expect faults(tab, room, width, height) == [] }
+  expect tab.has_text(css(".toast"), "But not there.")
+}
+
+// These leave the least room for words.
+const tight_windows: List<(Int, Int)> = [(568, 300), (568, 378), (568, 567), (550, 550), (320, 550)]
+
+// Checks a discovery's announcement, and then the hint that follows it.
+fn expect_room_for(tab: BrowserTab, room: Room, title: Str) {
+  expect becomes_true(70s, () => tab.count(css(".toast"), showing: title) > 0)
+  wait(500ms)
+  for (width, height) in tight_windows { expect faults(tab, room, width, height) == [] }
+  while tab.is_visible("Dismiss") {
+    tab.click("Dismiss")
+    wait(500ms)
+  }
+
+  expect tab.is_visible(css("h1")) and tab.is_visible(css("#hint"))
+  for (width, height) in tight_windows { expect faults(tab, room, width, height) == [] }
+}
+
+test "the tightest windows have room for every announcement and every hint" {
+  set_time_limit(5m)
+  room = room_to_swim()
+  tab = open_window(320, 550)
+  tab.press("t")
+  expect_room_for(tab, room, "Ticklish.")
+  for _ in 0..6 { tab.press("t") }
+  expect_room_for(tab, room, "Used to you.")
+  for key in ["right", "right", "right", "right", "right", "t"] { tab.press(key) }
+  expect_room_for(tab, room, "But not there.")
+  for key in ["3", "t"] { tab.press(key) }
+  expect_room_for(tab, room, "Head over tail.")
+
+  // The poke may have left a pulse circling already.
+  if tab.texts(css(".twirl")) == ["Twirl it"] { tab.press("c") }
+  expect_room_for(tab, room, "Round and round.")
+  expect_room_for(tab, room, "The long dance.")
+  tab.press("1")
+  for _ in 0..24 {
+    for key in ["right", "t", "t", "t", "t"] { tab.press(key) }
+  }
+
+  expect_room_for(tab, room, "Old friends.")
+}
+
+test "every control can be reached by its name, and no announcement covers the open notes" {
+  set_time_limit(4m)
+  (width, height) = each((568, 300), (320, 550), (470, 550))
+  tab = open_window(width, height)
+  tab.press("t")
+  wait(1s)
+  tab.click("Notes 1/7")
+  expect not tab.is_visible(css(".toast"))
+  tab.click("Close")
+  expect tab.is_visible(css(".toast"))
+  for label in ["Feather", "Fingertip", "Poke", "Slow motion", "Pause", "Chimes"] {
+    tab.click(label)
+    expect tab.attribute(label, "aria-pressed") == "true"
+  }
+
+  tab.click("Twirl it")
+}
+
+fn is_water(color: TestColor) -> Bool { color.r < 60 and color.g < 130 }
+
+test "in a small window, nothing covers its hem as it twirls full circle" {
+  set_time_limit(4m)
+  tab = open_window(568, 320)
+  tab.click("Twirl it")
+  var twin = Tank(), quarters = Set<(Bool, Bool)>()
+  twin.twirl()
+  for _ in 0..60 {
+    wait(500ms)
+    for _ in 0..2 { twin.advance(0.25) }
+    figure = Figure(twin, 568.0, 320.0)
+    parts = tab.bounding_boxes(css(".glass, h1, #hint, .toast"))
+    for spot in 0..120 {
+      at = figure.edge(F64(spot))
+      expect at.y > 0.0
+      expect not parts.any(part => part.overlaps(pixel_at(at)))
+    }
+
+    // The page's animal is where its twin is.
+    tail = figure.project(figure.pleat(60.0).point(0.7))
+    expect not is_water(tab.color_at(sea, tail.x, tail.y))
+    quarters.add((tail.x > figure.camera.center().x, tail.y > figure.camera.center().y))
+  }
+
+  expect quarters.size == 4
+}
+
+test "a tap lands where the animal is drawn, on any screen" {
+  set_time_limit(4m)
+  (width, height, ratio) =
+    each((568, 320, 1.0), (320, 550, 3.0), (600, 580, 2.0), (2560, 1440, 1.0))
+  tab = open_window(width, height, pixel_ratio: ratio)
+  figure = Figure(Tank(), F64(width), F64(height))
+
+  // A new animal has a pulse at each of these spots.
+  for spot in [17, 41, 79, 103] {
+    at = figure.edge(F64(spot))
+    expect tab.color_at(sea, at.x, at.y) == TestColor { r: 242, g: 255, b: 255, a: 255 }
+  }
+
+  front = figure.edge(0.0)
+  tab.finger_down(sea, front.x, front.y)
+  tab.finger_up()
+  wait(250ms)
+
+  // A small window doesn't show that heading.
+  tab.resize(1280, 800)
+  expect tab.is_visible("Last touch: head")
+}
