@@ -8,13 +8,20 @@
   --trust: #ffc94d;
   --flinch: #ff6a55;
   --quiet: #a5c8cf;
+  --title-width: 13.75rem;
 }
 
 body { background: #04161f }
 
+/* Each part has its own cell of this grid, and the animal is drawn to fit the clearing. */
 main {
   position: fixed;
   inset: 0;
+  display: grid;
+  grid-template:
+    "title clearing panel" minmax(0, 1fr)
+    "dock dock dock" auto
+    / var(--title-width) minmax(0, 1fr) auto;
   color: #e8f6f5;
   -webkit-user-select: none;
   user-select: none;
@@ -23,6 +30,7 @@ main {
 #sea {
   position: absolute;
   inset: 0;
+  z-index: -1;
   width: 100%;
   height: 100%;
   cursor: pointer;
@@ -30,10 +38,19 @@ main {
   -webkit-tap-highlight-color: transparent;
 }
 
+#clearing {
+  grid-area: clearing;
+  min-width: 6rem;
+  min-height: 6rem;
+  pointer-events: none;
+}
+
+/* It juts into a corner of the clearing, which the animal can't reach. */
 main > header {
-  position: absolute;
-  top: 1.5rem;
-  left: 1.75rem;
+  grid-area: title;
+  align-self: start;
+  width: max-content;
+  margin: 1.5rem 0 0 1.75rem;
   pointer-events: none;
 }
 
@@ -60,12 +77,12 @@ h1 {
 /* The instruments */
 
 aside {
-  position: absolute;
-  top: 1.5rem;
-  right: 1.5rem;
+  grid-area: panel;
+  align-self: start;
   display: grid;
   gap: 1rem;
   width: 15.5rem;
+  margin: 1.5rem 1.5rem 0 0;
   padding: 1rem 1.1rem;
   pointer-events: none;
 }
@@ -133,12 +150,12 @@ aside p { margin: 0.2rem 0 0 }
 /* The controls */
 
 main > footer {
-  position: absolute;
-  inset: auto 0.5rem 1.25rem;
+  grid-area: dock;
   display: flex;
   flex-wrap: wrap;
   justify-content: center;
   gap: 0.5rem 0.75rem;
+  margin: 0 0.5rem 1rem;
   pointer-events: none;
 }
 
@@ -229,10 +246,15 @@ dialog h2 { font: italic 1.6rem var(--font-heading) }
 
 .notes .found :is(span, h3) { color: var(--trust) }
 
-@media (max-width: 75rem) {
+@media (width < 80rem) {
+  :root { --title-width: min(23vw, 19rem) }
+
+  main > header { width: auto }
+
   aside {
-    right: 0.75rem;
-    width: 12.5rem;
+    /* The animal needs a clearing this wide to measure half of the window's height. */
+    width: min(12.5rem, 100vw - var(--title-width) - 74vh - 0.4rem);
+    margin-right: 0.75rem;
     padding: 0.75rem;
   }
 
@@ -241,7 +263,7 @@ dialog h2 { font: italic 1.6rem var(--font-heading) }
 
 /* A smaller window has room for just the newest announcement. */
 
-@media (max-width: 75rem), (max-height: 48rem), (orientation: portrait) {
+@media (width < 80rem), (max-height: 48rem), (max-aspect-ratio: 3/2) {
   .toast {
     gap: 0.25rem;
     margin: 0;
@@ -253,36 +275,56 @@ dialog h2 { font: italic 1.6rem var(--font-heading) }
   .toast ~ .toast { display: none }
 }
 
-/* In a tall window, the instruments lie in a strip above the controls. */
+/* With no room under the instruments, it takes the place of the title and the hint. */
 
-@media (orientation: portrait) {
-  aside {
-    inset: auto 0.75rem 5.25rem;
-    grid-template-columns: 5.75rem 1fr;
-    gap: 0.3rem 0.75rem;
-    align-items: center;
-    width: auto;
-    max-width: 26rem;
-    margin: auto;
-    padding: 0.5rem 0.9rem 0.5rem 0.5rem;
-  }
-
-  #nerves { display: contents }
-
-  #dial {
-    grid-row: span 2;
-    margin: 0;
-  }
-
-  #hint { max-width: none }
-
-  /* An announcement takes the title's place. */
+@media (width < 80rem), (max-height: 40rem), (max-aspect-ratio: 3/2) {
   .toasts {
-    --toasts-inset: 0.3rem 0.3rem auto auto;
-    width: calc(100vw - 0.6rem);
+    --toasts-inset: 0.3rem auto auto 0.3rem;
+    width: calc(var(--title-width) - 0.3rem);
   }
 
-  main:has(.toast) h1 { opacity: 0 }
+  main:has(.toast) > header { visibility: hidden }
+
+  /* It would cover the open notes, which have the same words. */
+  main:has(dialog) .toast { visibility: hidden }
+}
+
+@media (max-width: 46rem), (max-height: 36rem) {
+  main > header { margin: 0.6rem 0 0 0.75rem }
+
+  h1 { font-size: 1.25rem }
+
+  #hint {
+    font-size: 0.85rem;
+    line-height: 1.3;
+  }
+
+  aside { margin: 0.4rem 0.4rem 0 0 }
+
+  main > footer {
+    gap: 0.25rem 0.5rem;
+    margin: 0 0.25rem 0.3rem;
+  }
+
+  footer .glass { padding: 2px }
+
+  .glass > button { padding: 0 0.6rem }
+
+  .twirl { min-width: 6.5rem }
+}
+
+@media (max-height: 36rem) {
+  .glass > button { height: 2.25rem }
+
+  .glass > .toggle { width: 2.25rem }
+}
+
+/* A control that has a word can do without its icon. */
+
+@media (max-width: 22.4rem), (max-width: 42rem) and (max-height: 44rem) {
+  .glass > button:not(.toggle) svg { display: none }
+
+  .twirl { min-width: 5.25rem }
 }
 
 @media (orientation: portrait), (max-height: 36rem) {
@@ -296,38 +338,100 @@ dialog h2 { font: italic 1.6rem var(--font-heading) }
   .verdict { font-size: 0.95rem }
 }
 
-@media (max-width: 46rem), (max-height: 36rem) {
-  main > header { inset: 0.9rem 1rem auto }
-
-  h1 { font-size: 1.5rem }
-
-  #hint { font-size: 0.9rem }
-
-  main > footer { bottom: 0.6rem }
-
-  .glass > button { padding: 0 0.6rem }
-
-  .twirl { min-width: 6rem }
-}
-
-@media (max-width: 46rem) and (orientation: portrait) {
-  aside { bottom: 7.9rem }
-}
-
 @media (max-height: 36rem) and (orientation: landscape) {
-  #hint { max-width: 12rem }
-
   aside {
-    inset: 0.6rem 0.6rem auto auto;
     gap: 0.3rem;
-    width: 12.5rem;
-    padding: 0.4rem 0.7rem 0.6rem;
+    padding: 0.4rem 0.6rem;
   }
 
   #dial {
-    width: 7.5rem;
+    width: min(7.5rem, 28vh);
     margin: auto;
   }
+}
 
-  .toasts { --toasts-inset: auto auto 4rem 0.5rem }
+/* With no room beside the animal, the title and the hint lie in a strip above it. */
+
+@media (max-aspect-ratio: 3/2) {
+  :root { --title-width: 0px }
+
+  main {
+    grid-template:
+      "title panel" minmax(3.1rem, auto)
+      "clearing panel" minmax(0, 1fr)
+      "dock dock" auto
+      / minmax(0, 1fr) auto;
+  }
+
+  main > header {
+    display: flex;
+    flex-wrap: wrap;
+    gap: 0 1rem;
+    width: auto;
+    margin-right: 0.75rem;
+  }
+
+  /* It keeps its height from one hint to the next, so that the animal holds still. */
+  #hint {
+    flex: 15rem;
+    align-content: center;
+    max-width: none;
+    min-height: 2lh;
+    margin: 0;
+  }
+
+  .toasts { width: min(30rem, 100vw - 14rem) }
+}
+
+/* In a tall window, the instruments lie in a strip above the controls. */
+
+@media (orientation: portrait) {
+  main {
+    grid-template:
+      "title" minmax(3.1rem, auto)
+      "clearing" minmax(0, 1fr)
+      "panel" auto
+      "dock" auto
+      / minmax(0, 1fr);
+  }
+
+  aside {
+    grid-template-columns: min(5.75rem, 13vh, 100vw - 15.5rem) 1fr;
+    gap: 0.15rem 0.5rem;
+    align-items: center;
+    width: min(26rem, 100vw - 0.75rem);
+    margin: 0 auto 0.25rem;
+    padding: 0.25rem 0.6rem 0.25rem 0.25rem;
+  }
+
+  aside p {
+    margin: 0;
+    line-height: 1.25;
+  }
+
+  #nerves { display: contents }
+
+  #dial {
+    grid-row: span 2;
+    margin: 0;
+  }
+
+  #reaction { min-height: 3.625rem }
+
+  .gauge { margin: 0.35rem 0 }
+
+  .toasts { width: calc(100vw - 0.6rem) }
+}
+
+/* Here the controls have to keep to one row, so only a screen reader gets the tools' words. */
+
+@media (26rem <= width <= 34rem) and (max-height: 44rem) {
+  .glass.tools > button svg { display: block }
+
+  .tools span {
+    position: absolute;
+    width: 1px;
+    overflow: hidden;
+    clip-path: inset(50%);
+  }
 }

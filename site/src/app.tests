@@ -1,7 +1,6 @@
-import test_tabs {
-  BoundingBox, BrowserTab, TestColor, becomes_true, css, open_blank_tab, open_tab, wait,
-}
+import test_tabs { BrowserTab, TestColor, becomes_true, css, open_blank_tab, open_tab, wait }
 import vectors { vec2 }
+import ./helpers { clearing_of }
 import ./picture/figure { Figure }
 import ./tank { Tank }
 
@@ -62,7 +61,7 @@ test "a scarlet animal swims in the middle of blue water" {
   set_time_limit(2m)
   tab = open_tab("/")
   wait(100ms)
-  animal = tab.color_at(sea, 690.0, 460.0)
+  animal = tab.color_at(sea, 664.0, 410.0)
   water = tab.color_at(sea, 100.0, 400.0)
   expect animal.r > 120 and animal.r > 2 * animal.g and animal.r > 2 * animal.b
   expect water.b > water.r
@@ -80,7 +79,7 @@ test "the sea floor slides by as it swims" {
 test "hovering, a right click and a click in open water don't touch it" {
   set_time_limit(2m)
   tab = open_aquarium()
-  tab.point_at(sea, 730.0, 520.0)
+  tab.point_at(sea, 704.0, 470.0)
   wait(200ms)
   tab.right_click(sea)
   click_at(tab, sea, 150.0, 400.0)
@@ -91,18 +90,18 @@ test "each tool has its own strength, and the page says where it landed" {
   set_time_limit(2m)
   tab = open_aquarium()
   tab.click("Feather")
-  click_at(tab, sea, 400.0, 520.0)
+  click_at(tab, sea, 374.0, 470.0)
   expect reaction(tab)
     == ["Last touch: tail", "Too light to startle it.", "Strength 5, where it could bear 15"]
   tab.click("Fingertip")
-  click_at(tab, sea, 720.0, 520.0)
+  click_at(tab, sea, 694.0, 470.0)
   expect reaction(tab) == [
     "Last touch: right side",
     "That tickles! It flinched.",
     "Strength 30, where it could bear 15",
   ]
   tab.click("Poke")
-  click_at(tab, sea, 900.0, 270.0)
+  click_at(tab, sea, 874.0, 220.0)
   expect reaction(tab)
     == ["Last touch: head", "Too rough! It flinched.", "Strength 90, where it could bear 15"]
   expect tab.attribute(css(".tolerance"), "style") == "width: 15%;"
@@ -112,10 +111,10 @@ test "each tool has its own strength, and the page says where it landed" {
 test "scrubbing quickly with a fingertip is rough" {
   set_time_limit(2m)
   tab = open_aquarium()
-  tab.point_at(sea, 450.0, 500.0)
+  tab.point_at(sea, 424.0, 450.0)
   tab.pointer_down()
   wait(200ms)
-  for x in [800.0, 450.0, 800.0] { tab.point_at(sea, x, 500.0) }
+  for x in [774.0, 424.0, 774.0] { tab.point_at(sea, x, 450.0) }
   wait(200ms)
   expect reaction(tab)[1..] == ["Too rough! It flinched.", "Strength 75, where it could bear 15"]
 }
@@ -129,9 +128,9 @@ test "a gentle stroke from open water is still gentle when frames are slow" {
   tab.set_frame_rate(rate)
   wait(1s)
   stride = 600.0 / F64(rate)
-  tab.point_at(sea, 400.0 - stride, 520.0)
+  tab.point_at(sea, 374.0 - stride, 470.0)
   tab.pointer_down()
-  tab.point_at(sea, 400.0, 520.0)
+  tab.point_at(sea, 374.0, 470.0)
   wait(1s / rate)
 
   // That's 600 pixels a second, or 2.9 units, and each unit adds 3.75 to a fingertip's 30.
@@ -142,8 +141,8 @@ test "a gentle stroke from open water is still gentle when frames are slow" {
 test "a touch that's interrupted stops stroking" {
   set_time_limit(2m)
   tab = open_aquarium()
-  tab.finger_down(sea, 720.0, 520.0)
-  tab.finger_down(sea, 400.0, 520.0, finger: 2)
+  tab.finger_down(sea, 694.0, 470.0)
+  tab.finger_down(sea, 374.0, 470.0, finger: 2)
   wait(400ms)
   tab.cancel_touch()
   before = reaction(tab)
@@ -154,14 +153,14 @@ test "a touch that's interrupted stops stroking" {
 test "a spot that's stroked turns gold and stops flinching, and the rest stays ticklish" {
   set_time_limit(2m)
   tab = open_aquarium()
-  expect tab.color_at(sea, 700.0, 490.0).g < 70
-  tab.point_at(sea, 700.0, 490.0)
+  expect tab.color_at(sea, 674.0, 440.0).g < 70
+  tab.point_at(sea, 674.0, 440.0)
   tab.pointer_down()
   wait(4s)
   tab.pointer_up()
   expect reaction(tab)[1..] == ["It's used to that here.", "Strength 30, where it could bear 60"]
-  expect tab.color_at(sea, 700.0, 490.0).g > 70
-  click_at(tab, sea, 580.0, 260.0)
+  expect tab.color_at(sea, 674.0, 440.0).g > 70
+  click_at(tab, sea, 554.0, 210.0)
   expect reaction(tab)[1..] == ["That tickles! It flinched.", "Strength 30, where it could bear 15"]
 }
 
@@ -306,8 +305,8 @@ test "two fingers press, move and lift separately, on either canvas" {
   tab = open_aquarium()
   tab.press("1")
   places = [
-    each((sea, 580.0, 260.0, "left"), (dial, 22.0, 105.0, "left")),
-    each((sea, 720.0, 520.0, "right"), (dial, 190.0, 105.0, "right")),
+    each((sea, 554.0, 210.0, "left"), (dial, 22.0, 105.0, "left")),
+    each((sea, 694.0, 470.0, "right"), (dial, 190.0, 105.0, "right")),
   ]
   for i, (target, x, y, _) in places { tab.finger_down(target, x, y, finger: i + 1) }
   (lifted, kept) = each((0, 1), (1, 0))
@@ -426,7 +425,7 @@ test "a discovery is announced and noted, and the hint moves on" {
   tab = open_aquarium()
   expect tab.texts(css("#hint")) == ["Touch its skirt with a fingertip, and watch the pulses run."]
   expect tab.is_visible("Notes 0/7")
-  click_at(tab, sea, 720.0, 520.0)
+  click_at(tab, sea, 694.0, 470.0)
   lesson = "It flinches when a touch is stronger than that spot can bear."
   expect tab.has_text(css(".toast"), "Ticklish. {lesson}")
   expect tab.texts(css("#hint")) == ["Press and stroke one spot slowly, until it stops flinching."]
@@ -494,7 +493,7 @@ test "a pause stops its time, slow motion quarters it, and a touch ends a pause"
   wait(4s)
   expect nerves(tab)[1] == "Clockwise, for 0:02"
   tab.press("p")
-  click_at(tab, sea, 640.0, 400.0)
+  click_at(tab, sea, 614.0, 350.0)
   expect tab.attribute("Pause", "aria-pressed") == "false" and reaction(tab) != untouched
 }
 
@@ -502,10 +501,10 @@ test "slow motion doesn't make a stroke rougher" {
   set_time_limit(2m)
   tab = open_aquarium()
   tab.press("s")
-  tab.point_at(sea, 650.0, 500.0)
+  tab.point_at(sea, 624.0, 450.0)
   tab.pointer_down()
   for step in 0..11 {
-    tab.point_at(sea, if step % 2 == 0 { 722.0 } else { 650.0 }, 500.0)
+    tab.point_at(sea, if step % 2 == 0 { 696.0 } else { 624.0 }, 450.0)
     wait(200ms)
   }
 
@@ -518,7 +517,7 @@ test "with reduced motion it opens paused, and both pictures show the pulses whe
   tab = open_paused()
 
   // It opens 89 ticks after the first beat, which is 41 after the third and 17 after the fourth.
-  figure = Figure(Tank(), 1280.0, 800.0)
+  figure = Figure(Tank(), clearing_of(tab))
   for spot in [17, 41, 79, 103] {
     expect dial_color(tab, spot) == white
     at = figure.edge(F64(spot))
@@ -591,16 +590,17 @@ test "on a phone, the far side can be tapped while two discoveries are announced
 test "on a small phone, only the controls and the diagram keep a tap from the animal" {
   set_time_limit(2m)
   tab = open_aquarium()
-  (width, height, x, y) = each((640, 360, 438.0, 130.0), (375, 550, 160.0, 325.0))
+  (width, height) = each((640, 360), (375, 550))
   tab.resize(width, height)
-  wait(200ms)
-  expect tab.bounding_box(css("aside")).overlaps(BoundingBox { x, y, width: 1.0, height: 1.0 })
-  click_at(tab, sea, x, y)
+  tab.press("t")
+  wait(600ms)
   expect tab.is_visible("That tickles! It flinched.")
 
   // Pointing at the sea fails if something else would take the tap.
-  toast = tab.bounding_box(css(".toast"))
-  tab.point_at(sea, toast.x + 20.0, toast.y + 20.0)
+  for box in tab.bounding_boxes(css("#reaction, .toast")) {
+    tab.point_at(sea, box.x + 20.0, box.y + 20.0)
+  }
+
   tab.click("Dismiss")
   expect becomes_true(1s, () => tab.count(css(".toast")) == 0)
 }
@@ -610,7 +610,7 @@ type Ending = release | menu | leaving
 test "however the mouse stops, its stroke ends, on the animal and on the diagram" {
   set_time_limit(2m)
   tab = open_aquarium()
-  (target, x, y) = each((sea, 720.0, 520.0), (dial, 190.0, 105.0))
+  (target, x, y) = each((sea, 694.0, 470.0), (dial, 190.0, 105.0))
   tab.point_at(target, x, y)
   tab.pointer_down()
   wait(200ms)
@@ -630,7 +630,7 @@ test "however the mouse stops, its stroke ends, on the animal and on the diagram
 test "letting go ends a stroke, on the animal and on the diagram" {
   set_time_limit(2m)
   tab = open_aquarium()
-  (target, x, y) = each((sea, 720.0, 520.0), (dial, 190.0, 105.0))
+  (target, x, y) = each((sea, 694.0, 470.0), (dial, 190.0, 105.0))
   click_at(tab, target, x, y)
   wait(1s)
   expect reaction(tab)[2] == "Strength 30, where it could bear 15"
@@ -679,7 +679,7 @@ test "its time stands still while the tab is hidden" {
 test "a white circle shows where the keyboard is aiming" {
   set_time_limit(2m)
   tab = open_paused()
-  figure = Figure(Tank(), 1280.0, 800.0)
+  figure = Figure(Tank(), clearing_of(tab))
   at = figure.edge(30.0)
   rim = at.y + 0.13 * figure.camera.scale()
   expect tab.color_at(sea, at.x, rim) != white

@@ -17,7 +17,7 @@ pub view Dock() {
       for tool in Tool.all {
         <button aria-pressed={aquarium.tool == tool} on.click={aquarium.pick(tool)}>
           <Icon name={icon_of(tool)}/>
-          {tool.label}
+          <span>{tool.label}</span>
         </button>
       }
     </div>

@@ -1,7 +1,7 @@
 // The pointers and fingers that are down, and the touches that they give.
 import ./animal/ring { Spot }
 import ./animal/skin { Strength, Touch }
-import ./picture/camera { Point }
+import ./picture/camera { Clearing, Point }
 
 // A tool is at its `lightest` when it's held still, and touches again every `interval` ticks.
 pub table Tool | label: Str  | lightest: Strength | hardest: Strength | interval: Int {
@@ -30,9 +30,9 @@ spec fn Tool.allows(self, strength: Strength) -> Bool {
   }
 }
 
-// A hand is over a pixel of a canvas that has this size, or right on a spot, or else it has strayed
-// from the diagram.
-pub type Aim = canvas(pixel: Point, size: Point) | spot(Spot) | astray
+// A hand is over a pixel of a canvas that has this clearing, or right on a spot, or else it has
+// strayed from the diagram.
+pub type Aim = canvas(pixel: Point, clearing: Clearing) | spot(Spot) | astray
 
 data Hand {
   id: Int,

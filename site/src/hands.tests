@@ -1,6 +1,7 @@
 import vectors { vec2 }
 
-const water: Aim = :canvas(vec2(0.0, 0.0), vec2(100.0, 100.0))
+const clearing = Clearing { corner: vec2(0.0, 0.0), size: vec2(100.0, 100.0) }
+const water: Aim = :canvas(vec2(0.0, 0.0), clearing)
 
 // Each touch as its spot and its strength. Every pixel counts as open water.
 fn run(edit hands: Hands, ticks: Int) -> List<(Int, Int)> {

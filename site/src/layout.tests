@@ -1,7 +1,9 @@
 // In every window that's large enough, all of the page can be seen, and nothing covers the animal.
 import test_tabs { BoundingBox, BrowserTab, TestColor, becomes_true, css, open_blank_tab, wait }
+import vectors { vec2 }
 import ./animal/shape { Vector }
-import ./picture/camera { Camera }
+import ./helpers { clearing_of }
+import ./picture/camera { Camera, Clearing }
 import ./picture/figure { Figure }
 import ./tank { Tank }
 
@@ -33,6 +35,7 @@ data Room { outline: List<Vector>, shortest: F64 }
 type Swim = undisturbed | twirling | stroked
 
 fn room_to_swim() -> Room {
+  clearing = Clearing { corner: vec2(0.0, 0.0), size: vec2(1000.0, 1000.0) }
   var farthest = List.filled(120, (0.0, shape.zero)), shortest = F64.infinity()
   for swim in Swim.all {
     var tank = Tank()
@@ -41,7 +44,7 @@ fn room_to_swim() -> Room {
     for frame in 0..90 * 60 {
       tank.advance(1.0 / 60.0)
       if frame % 7 != 0 { continue }
-      figure = Figure(tank, 1000.0, 1000.0)
+      figure = Figure(tank, clearing)
       ahead = (figure.edge(0.0) - figure.edge(60.0)).xy().normalize_or_zero()
       var front = 0.0, back = 0.0
       for spot in 0..120 {
@@ -100,7 +103,7 @@ fn faults(tab: BrowserTab, room: Room, width: Int, height: Int) -> List<Text> {
     found.push("some words are cut off")
   }
 
-  lens = Camera { focus: shape.zero, width: F64(width), height: F64(height) }
+  lens = Camera { focus: shape.zero, clearing: clearing_of(tab) }
   hem = room.outline.map(point => pixel_at(lens.project(point)))
   if not hem.all(pixel => is_inside(pixel, whole)) { found.push("the animal sticks out") }
   for part in parts {
@@ -240,7 +243,7 @@ test "in a small window, nothing covers its hem as it twirls full circle" {
   for _ in 0..60 {
     wait(500ms)
     for _ in 0..2 { twin.advance(0.25) }
-    figure = Figure(twin, 568.0, 320.0)
+    figure = Figure(twin, clearing_of(tab))
     parts = tab.bounding_boxes(css(".glass, h1, #hint, .toast"))
     for spot in 0..120 {
       at = figure.edge(F64(spot))
@@ -262,7 +265,7 @@ test "a tap lands where the animal is drawn, on any screen" {
   (width, height, ratio) =
     each((568, 320, 1.0), (320, 550, 3.0), (600, 580, 2.0), (2560, 1440, 1.0))
   tab = open_window(width, height, pixel_ratio: ratio)
-  figure = Figure(Tank(), F64(width), F64(height))
+  figure = Figure(Tank(), clearing_of(tab))
 
   // A new animal has a pulse at each of these spots.
   for spot in [17, 41, 79, 103] {

@@ -122,7 +122,7 @@ fn Tank.tick(edit self) {
 
 fn Tank.spot_under(self, aim: Aim) -> Spot? {
   match aim {
-    :canvas(pixel, size) => Figure(self, size.x, size.y).spot_under(pixel)
+    :canvas(pixel, clearing) => Figure(self, clearing).spot_under(pixel)
     :spot(spot) => spot
     :astray => none
   }

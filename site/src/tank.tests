@@ -1,4 +1,7 @@
 import vectors { vec2 }
+import ./picture/camera { Clearing }
+
+const clearing = Clearing { corner: vec2(0.0, 0.0), size: vec2(1280.0, 800.0) }
 
 test "the animal does the same at any frame rate" {
   var coarse = Tank(), fine = Tank()
@@ -132,7 +135,7 @@ test "whatever the frames, each touch of a steady stroke is as strong as its spe
 ) {
   // Each unit a second adds 3.75 to a fingertip's 30.
   speed = (F64(briskness) + 0.5) / 3.75
-  water: Aim = :canvas(vec2(0.0, 0.0), vec2(1280.0, 800.0))
+  water: Aim = :canvas(vec2(0.0, 0.0), clearing)
   var tank = Tank()
   tank.hands.press(1, :fingertip, water)
   for (length, is_on_animal) in frames {
@@ -151,7 +154,7 @@ test "between ticks, the picture is partway from the last tick's animal to this 
   before = copy tank.slug
   tank.advance(1.25 / 30.0)
   (from, to) = (before.body.pose, tank.slug.body.pose)
-  drawn = Figure(tank, 1280.0, 800.0)
+  drawn = Figure(tank, clearing)
   expect (drawn.pose.position - (from.position * 0.75 + to.position * 0.25)).length() < 1e-12
 
   turned = from.attitude.inverse().times(drawn.pose.attitude).to_rotation_vector()

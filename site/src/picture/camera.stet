@@ -9,18 +9,23 @@ const eye_height = 10.0
 // The view leans a little from the vertical, so that the ripples show in outline.
 const lean: Point = vec2(0.42.cos(), 0.42.sin())
 
-pub data Camera { focus: Vector, width: F64, height: F64 }
+// How far from the focus a level animal's hem is seen to reach, whichever way it swims.
+const reach_aside = 1.92
+const reach_up = 1.7
+const reach_down = 1.87
 
-// The panels are below the animal in a tall window, and beside it in a wide one.
-fn Camera.is_tall(self) -> Bool { @height >= @width }
+// The part of the canvas that's kept clear for the animal, in pixels.
+pub data Clearing { corner: Point, size: Point }
+
+pub data Camera { focus: Vector, clearing: Clearing }
 
 // The pixels in one unit, at the animal's depth. The animal fits whichever way it faces.
 pub fn Camera.scale(self) -> F64 {
-  if @is_tall() { min(@width / 3.8, @height / 6.2) } else { min(@width / 6.2, @height / 3.9) }
+  min(@clearing.size.x / (2.0 * reach_aside), @clearing.size.y / (reach_up + reach_down))
 }
 
 pub fn Camera.center(self) -> Point {
-  vec2(@width / 2.0, @height * (if @is_tall() { 0.41 } else { 0.5 }))
+  @clearing.corner + @clearing.size.times(vec2(0.5, reach_up / (reach_up + reach_down)))
 }
 
 // The result's z is how far the point is toward the eye, by which things are put in order.

@@ -4,7 +4,7 @@ import ../animal/body { Pose }
 import ../animal/ring { Spot }
 import ../animal/shape { Rib, Vector }
 import ../tank { Tank }
-import ./camera { Camera, Point }
+import ./camera { Camera, Clearing, Point }
 
 const frill_count = 23.0
 
@@ -13,13 +13,13 @@ const touch_reach = 0.3
 
 pub data Figure { camera: Camera, pose: Pose, curls: List<F64> }
 
-pub fn Figure.new(tank: Tank, width: F64, height: F64) -> Figure {
+pub fn Figure.new(tank: Tank, clearing: Clearing) -> Figure {
   skirt = tank.slug.skirt
   between = List.filled_by(ring.size, spot => {
     skirt.last_curls[spot] + (skirt.curls[spot] - skirt.last_curls[spot]) * tank.blend
   })
 
-  Figure { camera: Camera { focus: tank.focus, width, height }, pose: tank.pose(), curls: between }
+  Figure { camera: Camera { focus: tank.focus, clearing }, pose: tank.pose(), curls: between }
 }
 
 // Where a point of the animal is on the canvas.

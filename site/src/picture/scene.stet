@@ -3,6 +3,7 @@ import browser
 import ../animal/ring { Spot }
 import ../tank { Tank }
 import ./anatomy
+import ./camera { Clearing }
 import ./figure { Figure }
 import ./dyes { Dyes }
 import ./lights
@@ -21,8 +22,8 @@ pub fn Painter.new(pen: CanvasRenderingContext2D) -> Painter {
   Painter { pen, dyes: Dyes(pen), backdrop: Backdrop(), halo: lights.make_halo(pen) }
 }
 
-pub fn Painter.paint(self, tank: Tank, marker: Spot?) {
-  figure = Figure(tank, F64(@pen.canvas.width), F64(@pen.canvas.height))
+pub fn Painter.paint(self, tank: Tank, clearing: Clearing, marker: Spot?) {
+  figure = Figure(tank, clearing)
   camera = figure.camera
   @backdrop.paint(@pen, figure, tank.seconds())
   lights.paint_glints(@pen, camera, tank.wake.glints, tank.blend)

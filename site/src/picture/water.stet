@@ -24,12 +24,13 @@ fn sheet(size: F64, paint: fn(CanvasRenderingContext2D)) -> HTMLCanvasElement {
 
 pub fn Backdrop.paint(self, pen: CanvasRenderingContext2D, figure: Figure, seconds: F64) {
   camera = figure.camera
+  size = vec2(F64(pen.canvas.width), F64(pen.canvas.height))
   side = (camera.scale() * 8.0).ceil() + 1.0
   shift = camera.focus.xy() * (camera.scale() * 0.3)
   var left = -shift.x.floor_mod(side)
-  while left < camera.width {
+  while left < size.x {
     var top = -shift.y.floor_mod(side)
-    while top < camera.height {
+    while top < size.y {
       pen.draw_image(@floor, left, top, side + 1.0, side + 1.0)
       top += side
     }
@@ -38,8 +39,8 @@ pub fn Backdrop.paint(self, pen: CanvasRenderingContext2D, figure: Figure, secon
   }
 
   paint_shadow(pen, figure)
-  pen.draw_image(@light, 0, 0, camera.width, camera.height)
-  paint_specks(pen, camera, seconds)
+  pen.draw_image(@light, 0, 0, size.x, size.y)
+  paint_specks(pen, size, camera, seconds)
 }
 
 const light_size = 512.0
@@ -102,15 +103,14 @@ fn scatter_specks() -> List<Speck> {
   })
 }
 
-fn paint_specks(pen: CanvasRenderingContext2D, camera: Camera, seconds: F64) {
+fn paint_specks(pen: CanvasRenderingContext2D, size: Point, camera: Camera, seconds: F64) {
   pen.fill_style = "#c6f3ee"
   for i, speck in specks {
-    at = speck.at * vec2(camera.width, camera.height)
-      - camera.focus.xy() * (camera.scale() * speck.nearness)
+    at = speck.at * size - camera.focus.xy() * (camera.scale() * speck.nearness)
     radius = camera.scale() * 0.01 * speck.nearness * speck.nearness
     pen.global_alpha = 0.3 + 0.2 * (seconds * speck.nearness * 2.0 + F64(i)).sin()
     pen.begin_path()
-    pen.arc(at.x.floor_mod(camera.width), at.y.floor_mod(camera.height), radius, 0, tau)
+    pen.arc(at.x.floor_mod(size.x), at.y.floor_mod(size.y), radius, 0, tau)
     pen.fill()
   }
 
