@@ -556,7 +556,7 @@ test "on a phone, the panels fit and leave the animal free to be tapped" {
   }
 }
 
-// The camera counts a square as tall. These sizes fall on each side of the style sheet's limits.
+// These sizes fall on each side of the style sheet's limits.
 test "a square window of any size is laid out as a tall one" {
   set_time_limit(2m)
   tab = open_aquarium()
