@@ -1,6 +1,5 @@
 // The animal and its surroundings. Frames come at any rate, and this turns them into whole ticks.
 import ./animal/body { Pose }
-import ./animal/cell
 import ./animal/life { Event }
 import ./animal/pacemaker { ticks_per_second }
 import ./animal/ring { Spot }
@@ -55,12 +54,12 @@ pub fn Tank.seconds(self) -> F64 { (F64(@ticks) + @blend) / F64(ticks_per_second
 
 pub fn Tank.pose(self) -> Pose { @last_pose.toward(@slug.body.pose, @blend) }
 
-// A pulse that's about to die against a resting cell is gone within one rest, and doesn't count.
 pub fn Tank.circling(self) -> Circling? {
-  lasted = @slug.pacemaker.circling_ticks
-  surplus = @slug.nerves.pulses().surplus()
-  if lasted <= cell.rest_ticks or surplus == 0 { return none }
-  Circling { surplus, seconds: lasted / ticks_per_second }
+  if not @slug.is_dizzy() { return none }
+  Circling {
+    surplus: @slug.nerves.pulses().surplus(),
+    seconds: @slug.pacemaker.circling_ticks / ticks_per_second,
+  }
 }
 
 // Starts pulses circling as a person could, by touches of a feather that are timed just right.

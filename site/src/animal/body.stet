@@ -32,6 +32,9 @@ pub fn Pose.toward(self, other: Pose, share: F64) -> Pose {
 // Which way is up, in the animal's own axes. Its z is 1 when level, and -1 when on its back.
 pub fn Pose.skyward(self) -> Vector { @attitude.inverse().rotate(up) }
 
+// Where a point of the animal is in the sea.
+pub fn Pose.locate(self, point: Vector) -> Vector { @position + @attitude.rotate(point) }
+
 // `velocity` is in the sea's axes and `spin` is in the animal's. Both are per tick.
 pub type Body { pub readonly pose: Pose, pub readonly velocity: Vector, pub readonly spin: Vector }
 

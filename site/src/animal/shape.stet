@@ -17,6 +17,9 @@ pub fn is_within(vector: Vector, most: F64) -> Bool {
 pub const half_length = 0.92
 pub const half_width = 0.26
 
+// It's the front tip of the body.
+pub const mouth: Vector = vec3(half_length, 0.0, 0.0)
+
 // A line across the skirt, from its root on the body to its edge.
 pub data Rib { root: Vector, outward: Vector, length: F64 }
 
@@ -36,6 +39,9 @@ pub fn rib_at(place: F64) -> Rib {
 
 // There's a rib for each nerve cell.
 pub const ribs: List<Rib> = List.filled_by(ring.size, spot => rib_at(F64(spot)))
+
+// From the front of the flat skirt to the back.
+pub const length = ribs[ring.head].tip(0.0).x - ribs[ring.size / 2].tip(0.0).x
 
 // The point that's this `fraction` of the way to the edge. `curl` is the angle through which the
 // whole rib bends toward the back, in radians.

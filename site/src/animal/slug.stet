@@ -4,11 +4,15 @@ import ./body { Body }
 import ./cell
 import ./pacemaker { Pacemaker }
 import ./ring { Ring, Spot }
+import ./shape { Vector }
 import ./skin { Skin, Strength, Touch }
 import ./skirt { Skirt }
 
 // A flinch fires the cells this close to the touch. Any other touch fires just one.
 const startled_reach = 2
+
+// A flinch puts it off its food for this long.
+pub const startle_ticks = 5 * pacemaker.ticks_per_second
 
 // What came of a touch. `tolerance` is the most that its spot would have taken calmly.
 pub data Reaction { touch: Touch, tolerance: Int, flinched: Bool }
@@ -19,6 +23,8 @@ pub type Slug {
   pub readonly skin: Skin,
   pub readonly skirt: Skirt,
   pub readonly body: Body,
+  // How much longer it's put off its food by its latest flinch.
+  pub readonly startled_ticks: Int = 0,
 }
   // Between ticks, all that anyone can do to it is to start it calming.
   claim every pub method except [tick] {
@@ -42,6 +48,17 @@ pub fn Slug.calm(edit self) {
 
   @pacemaker.calm()
 }
+
+pub fn Slug.mouth(self) -> Vector { @body.pose.locate(shape.mouth) }
+
+pub fn Slug.is_startled(self) -> Bool { @startled_ticks > 0 }
+
+// A pulse that's about to die against a resting cell is gone within one rest, and doesn't count.
+pub fn Slug.is_dizzy(self) -> Bool {
+  @pacemaker.circling_ticks > cell.rest_ticks and @nerves.pulses().surplus() != 0
+}
+
+pub fn Slug.has_appetite(self) -> Bool { not @is_startled() and not @is_dizzy() }
 
 // Lives through one tick, in which it's given these touches.
 pub fn Slug.tick(edit self, touches: [Touch]) -> List<Reaction> {
@@ -119,6 +136,10 @@ pub fn Slug.tick(edit self, touches: [Touch]) -> List<Reaction> {
     }
   }
 
+  // Any flinch startles it for five seconds, and nothing else does.
+  claim @startled_ticks
+    == if result.any(reaction => reaction.flinched) { 150 } else { max(old @startled_ticks - 1, 0) }
+
   @nerves.tick()
   @skin.tick()
   if @pacemaker.tick(@nerves) { @nerves.excite(ring.head) }
@@ -134,6 +155,8 @@ pub fn Slug.tick(edit self, touches: [Touch]) -> List<Reaction> {
     reactions.push(@feel(touch))
   }
 
+  has_flinched = reactions.any(reaction => reaction.flinched)
+  @startled_ticks = if has_flinched { startle_ticks } else { max(@startled_ticks - 1, 0) }
   @skirt.tick(@nerves)
   @body = @body.after(@skirt.pushes(@body.pose.skyward()))
   reactions

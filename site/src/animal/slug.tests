@@ -181,3 +181,32 @@ test "the beat that ends calming doesn't set a pulse circling again" {
   swim(edit slug, 900)
   expect slug.nerves.pulses().surplus() == 0
 }
+
+expect (shape.length - 3.18).abs() < 1e-12
+
+test "its mouth is the front tip of its body, whichever way it faces" {
+  mouth = Slug(heading: 2.0).mouth()
+  expect (mouth.x - 0.92 * 2.0.cos()).abs() < 1e-12 and (mouth.y - 0.92 * 2.0.sin()).abs() < 1e-12
+}
+
+test "it's startled for five seconds after its latest flinch, and not by a touch that it bears" {
+  var slug = Slug()
+  tap(edit slug, [(1, 0, 15)])
+  expect slug.has_appetite()
+  tap(edit slug, [(24, 0, 90), (48, 0, 16), (149, 0, 5)])
+  expect slug.is_startled() and not slug.has_appetite()
+  swim(edit slug, 1)
+  expect slug.has_appetite()
+}
+
+test "it's dizzy once a pulse has circled for longer than a rest, until it's calmed" {
+  var slug = Slug()
+  tap(edit slug, [(31, 20, 5)])
+  swim(edit slug, 9)
+  expect slug.has_appetite()
+  swim(edit slug, 1)
+  expect slug.is_dizzy() and not slug.has_appetite()
+  slug.calm()
+  swim(edit slug, 150)
+  expect slug.has_appetite()
+}
