@@ -44,6 +44,16 @@ pub fn Ring.has_firing_neighbor(self, spot: Spot) -> Bool {
   @is_firing(clockwise_of(spot)) or @is_firing(counterclockwise_of(spot))
 }
 
+// Whether this cell is ready, and so are the two on each side of it.
+pub fn Ring.is_quiet_at(self, spot: Spot) -> Bool {
+  (before, after) = (counterclockwise_of(spot), clockwise_of(spot))
+  @is_ready(counterclockwise_of(before))
+    and @is_ready(before)
+    and @is_ready(spot)
+    and @is_ready(after)
+    and @is_ready(clockwise_of(after))
+}
+
 pub fn Ring.firing_spots(self) -> List<Spot> { all_spots.filter(spot => @is_firing(spot)) }
 
 // Moves every pulse on by one cell.

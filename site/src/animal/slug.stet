@@ -1,5 +1,5 @@
-// The whole animal. Touches reach the nerves, the nerves curl the skirt, and the skirt moves the
-// body.
+// The whole animal. Touches and smells reach the nerves, the nerves curl the skirt, and the skirt
+// moves the body.
 import ./body { Body }
 import ./cell
 import ./pacemaker { Pacemaker }
@@ -25,6 +25,8 @@ pub type Slug {
   pub readonly body: Body,
   // How much longer it's put off its food by its latest flinch.
   pub readonly startled_ticks: Int = 0,
+  // The cell that a smell fired on the latest tick.
+  pub readonly fired_by_smell: Spot? = none,
 }
   // Between ticks, all that anyone can do to it is to start it calming.
   claim every pub method except [tick] {
@@ -60,21 +62,32 @@ pub fn Slug.is_dizzy(self) -> Bool {
 
 pub fn Slug.has_appetite(self) -> Bool { not @is_startled() and not @is_dizzy() }
 
-// Lives through one tick, in which it's given these touches.
-pub fn Slug.tick(edit self, touches: [Touch]) -> List<Reaction> {
-  // No neighbor, beat or touch can cut a cell's rest short.
+// Lives through one tick, in which it's given these touches. `smell` is the cell that a smell
+// reaches, if there is one.
+pub fn Slug.tick(edit self, touches: [Touch], smell: Spot? = none) -> List<Reaction> {
+  // No neighbor, beat, touch or smell can cut a cell's rest short.
   claim every spot in 0..ring.size {
     cell.keeps_rest((old @nerves).cells[spot], @nerves.cells[spot])
   }
 
   // A cell fires exactly when a neighbor passes it a pulse, or when it has rested and the head's
-  // beat or a touch reaches it.
+  // beat, a touch or a smell reaches it.
   claim every spot, before in (old @nerves).cells {
     is_passed = before == :ready and (old @nerves).has_firing_neighbor(spot)
     has_rested = before == :ready or before == :resting(1)
     is_reached = (has_beaten() and spot == ring.head)
+      or @fired_by_smell == spot
       or any reaction in result { reaches(reaction, spot) }
     (@nerves.cells[spot] == :firing) == (is_passed or (has_rested and is_reached))
+  }
+
+  // A smell fires only the cell that it reaches, and only if that has rested and it has an
+  // appetite.
+  claim if @fired_by_smell is some(spot) {
+    smell == spot
+      and @nerves.is_firing(spot)
+      and @has_appetite()
+      and (old @nerves).cells[spot] is (:ready | :resting(1))
   }
 
   // The head keeps its time, and goes by the ring as it is once the pulses have moved on.
@@ -157,6 +170,7 @@ pub fn Slug.tick(edit self, touches: [Touch]) -> List<Reaction> {
 
   has_flinched = reactions.any(reaction => reaction.flinched)
   @startled_ticks = if has_flinched { startle_ticks } else { max(@startled_ticks - 1, 0) }
+  @sniff(smell)
   @skirt.tick(@nerves)
   @body = @body.after(@skirt.pushes(@body.pose.skyward()))
   reactions
@@ -172,6 +186,16 @@ fn Slug.feel(edit self, touch: Touch) -> Reaction {
   @nerves.excite(touch.spot, reach: if flinched { startled_reach } else { 0 })
   if flinched { @skirt.flinch(touch.spot, vigor(touch.strength, tolerance)) }
   Reaction { touch, tolerance, flinched }
+}
+
+// A smell waits for quiet on both sides. Then its pulses go both ways, and so they cancel. They
+// come at most every 12 ticks, which outpaces the head and leaves room between them for a twirl.
+fn Slug.sniff(edit self, smell: Spot?) {
+  @fired_by_smell = none
+  spot = smell else return
+  if not @has_appetite() or not @nerves.is_quiet_at(spot) { return }
+  @nerves.excite(spot)
+  @fired_by_smell = spot
 }
 
 // A spot's trust partway through a tick, once it has felt these touches.

@@ -66,12 +66,12 @@ test "a circling pulse turns it the other way" {
 }
 
 test "however it's handled, no cell fires twice in ten ticks and the body stays finite" (
-  steps: List<(List<Touch>, u8)>,
+  steps: List<(List<Touch>, Spot?, u8)>,
 ) {
   var slug = Slug(), now = 0, fired_at = List.filled(ring.size, -10)
-  for (touches, ticks) in steps {
+  for (touches, smell, ticks) in steps {
     for _ in 0..ticks % 12 {
-      _ = slug.tick(touches)
+      _ = slug.tick(touches, smell: smell)
       for spot in 0..ring.size {
         if not slug.nerves.is_firing(spot) { continue }
         expect now - fired_at[spot] >= 10
@@ -110,12 +110,12 @@ fn expect_in_range(slug: Slug) {
 }
 
 test "however it's handled, its numbers stay in the ranges that the proofs cover" (
-  steps: List<(List<Touch>, u8)>,
+  steps: List<(List<Touch>, Spot?, u8)>,
 ) {
   var slug = Slug()
-  for (touches, ticks) in steps {
+  for (touches, smell, ticks) in steps {
     for _ in 0..ticks % 12 {
-      _ = slug.tick(touches)
+      _ = slug.tick(touches, smell: smell)
       expect_in_range(slug)
     }
   }
@@ -209,4 +209,55 @@ test "it's dizzy once a pulse has circled for longer than a rest, until it's cal
   slug.calm()
   swim(edit slug, 150)
   expect slug.has_appetite()
+}
+
+// Returns the ticks on which the smell fired its cell.
+fn sniff_for(edit slug: Slug, spot: Spot, ticks: Int) -> List<Int> {
+  var fired = List<Int>()
+  for tick in 0..ticks {
+    expect slug.tick([], smell: spot) == []
+    if slug.fired_by_smell == spot and slug.nerves.is_firing(spot) { fired.push(tick) }
+  }
+
+  fired
+}
+
+test "a smell fires its cell every 12 ticks, and draws the animal that way" {
+  (spot, x, y) = each((30, 0.0, 1.0), (60, -1.0, 0.0), (90, 0.0, -1.0))
+  var slug = Slug()
+  expect sniff_for(edit slug, spot, 150) == List.filled_by(13, i => 12 * i)
+  expect slug.body.pose.position.x * x + slug.body.pose.position.y * y > 1.0
+}
+
+test "a smell fires nothing for five seconds after a flinch, or while pulses circle" {
+  var startled = Slug()
+  _ = startled.tick([Touch { spot: 0, strength: 16 }], smell: 60)
+  expect startled.fired_by_smell is none and startled.nerves.is_ready(60)
+  expect sniff_for(edit startled, 60, 149) == [] and sniff_for(edit startled, 60, 24) != []
+
+  var dizzy = Slug()
+  tap(edit dizzy, [(31, 20, 5)])
+  swim(edit dizzy, 9)
+  dizzy.calm()
+  var twin = copy dizzy
+  loop {
+    _ = dizzy.tick([], smell: 60)
+    swim(edit twin, 1)
+    if not twin.is_dizzy() { break }
+    expect dizzy == twin
+  }
+}
+
+test "wherever smells come from, they leave nothing circling and earn no trust" (
+  smells: List<(Spot, u8)>,
+) {
+  var slug = Slug()
+  for (spot, ticks) in smells {
+    for _ in 0..ticks % 32 {
+      _ = slug.tick([], smell: spot)
+      expect slug.nerves.pulses().surplus() == 0 and slug.pacemaker.circling_ticks == 0
+    }
+  }
+
+  expect slug.skin == Skin() and not slug.is_startled()
 }
