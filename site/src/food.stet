@@ -112,6 +112,14 @@ pub spec fn is_left_of(before: Food, animal: Slug, now: Int, after: Food) -> Boo
     and after.dropped == before.dropped
 }
 
+// Each morsel that's left was there before, in the same place, and none has been dropped since.
+pub spec fn has_only_dwindled(before: Food, after: Food) -> Bool {
+  after.dropped == before.dropped
+    and after.eaten >= before.eaten
+    and after.dissolved >= before.dissolved
+    and every morsel in after.morsels { any older in before.morsels { identical(morsel, older) } }
+}
+
 spec fn is_swallowed(morsel: Morsel, animal: Slug) -> Bool {
   from_mouth(morsel, animal) <= shape.length / 8.0 and not is_off_its_food(animal)
 }

@@ -1,13 +1,17 @@
 // The animal and its surroundings. Frames come at any rate, and this turns them into whole ticks.
+import vectors { vec3 }
 import ./animal/body { Pose }
 import ./animal/life { Event }
+import ./animal/nose
 import ./animal/pacemaker { ticks_per_second }
 import ./animal/ring { Spot }
 import ./animal/shape { Vector }
 import ./animal/skin { Touch }
 import ./animal/slug { Reaction, Slug }
+import ./food { Food, Morsel }
 import ./hands { Aim, Hands, Tool }
 import ./journal { Journal }
+import ./picture/camera { Camera }
 import ./picture/figure { Figure }
 import ./wake { Wake }
 
@@ -18,6 +22,7 @@ pub data Circling { surplus: Int, seconds: Int }
 
 pub type Tank {
   pub readonly slug: Slug,
+  pub readonly food: Food = Food(),
   pub readonly wake: Wake = Wake(),
   pub readonly journal: Journal = Journal(),
   pub hands: Hands = Hands(),
@@ -35,12 +40,13 @@ pub type Tank {
 }
   // The animal is what whole ticks and calming have made of it, and nothing else.
   claim identical(some(@slug), life.lived(first_heading, @events))
-  claim @ticks == @events.count(event => event is :tick(_))
+  claim @ticks == @events.count(event => event is :tick(_, _))
   // Its past is never undone.
   claim every method { (old @events).is_prefix_of(@events) }
   claim every method { (old @journal).notes.is_prefix_of(@journal.notes) }
   claim every pub method except [advance, calm] { identical(@slug, old @slug) }
   claim every pub method except [advance] { @last_reaction == old @last_reaction }
+  claim every pub method except [advance, drop] { identical(@food, old @food) }
 
 // The animal is already swimming when it's first seen.
 pub fn Tank.new() -> Tank {
@@ -73,6 +79,28 @@ pub fn Tank.calm(edit self) {
   @events = proof_only(@events + [Event.calm])
 }
 
+// Returns false if the water has no room for another morsel.
+pub fn Tank.drop(edit self, position: Vector) -> Bool {
+  claim food.is_dropped_into(old @food, Morsel { position, dropped_at: @ticks }, result, @food)
+  claim identical(self, Tank { ..old self, food: @food })
+
+  @food.drop(Morsel { position, dropped_at: @ticks })
+}
+
+// Where a press drops its morsel, which is always at the animal's depth.
+pub fn Tank.place_for_food(self, aim: Aim) -> Vector? {
+  match aim {
+    :canvas(pixel, clearing) => Camera { focus: @focus, clearing }.place_under(pixel)
+    :spot(spot) => {
+      (pose, rib) = (@pose(), shape.ribs[spot])
+      outward = pose.attitude.rotate(rib.outward).xy().normalize_or_zero()
+      beyond = pose.locate(rib.tip(0.0)).xy() + outward * (shape.length / 2.0)
+      vec3(beyond.x, beyond.y, pose.position.z)
+    }
+    :astray => none
+  }
+}
+
 pub fn Tank.advance(edit self, seconds: F64) {
   // It lives through each whole tick that has come due, and what's left over is kept for later.
   spec owed = old @blend + seconds * F64(ticks_per_second)
@@ -80,9 +108,13 @@ pub fn Tank.advance(edit self, seconds: F64) {
   claim @ticks == old @ticks + whole and @events.size == old @events.size + whole
   claim identical(@blend, owed - owed.floor())
 
+  // Time neither drops a morsel nor moves one.
+  claim food.has_only_dwindled(old @food, @food)
+
   due = @blend + seconds * F64(ticks_per_second)
   for done in 0..due.floor().to_int_clamped() {
     invariant @ticks == old @ticks + done and @events.size == old @events.size + done
+    invariant food.has_only_dwindled(old @food, @food)
 
     @tick()
   }
@@ -101,19 +133,28 @@ fn Tank.tick(edit self) {
       @last_reaction == old @last_reaction
     } else {
       @last_reaction?.touch == given.last()
-        and any Slug.tick(_, _) returned felt { @last_reaction == felt.get(given.size - 1) }
+        and any Slug.tick(_, _, _) returned felt { @last_reaction == felt.get(given.size - 1) }
     }
   }
+
+  // A smell reaches it only from a morsel that it smells, and it eats where its mouth has got to.
+  claim before Slug.tick(_, _, smell) {
+    (smell is none) == ((old @food).smelled_by(old @slug) is none)
+  }
+
+  claim food.is_left_of(old @food, @slug, @ticks, @food)
 
   var reaching = @hands
   by_hand = reaching.tick(aim => @spot_under(aim))
   @hands = reaching
   touches = by_hand + @twirling_touches()
+  smell = @food.smelled_by(@slug).map(morsel => nose.steer(@slug.body, morsel.position))
 
   @ticks += 1
   @last_pose = @slug.body.pose
-  reactions = @slug.tick(touches)
-  @events = proof_only(@events + [Event.tick(touches)])
+  reactions = @slug.tick(touches, smell: smell)
+  @events = proof_only(@events + [Event.tick(touches, smell)])
+  _ = @food.tick(@slug, @ticks)
   if reactions[..by_hand.size].last() is some(reaction) { @last_reaction = reaction }
   @journal.observe(@slug, reactions)
   @wake.tick(@slug, reactions)

@@ -1,8 +1,9 @@
 // All that can happen to the animal. Only proofs use this, to say how a Slug came to be as it is.
+import ./ring { Spot }
 import ./skin { Touch }
 import ./slug { Slug }
 
-pub type Event = tick(List<Touch>) | calm
+pub type Event = tick(touches: List<Touch>, smell: Spot?) | calm
 
 // The animal that started with this heading, once it has lived through these events.
 pub spec fn lived(heading: F64, events: [Event]) -> Slug? {
@@ -15,7 +16,7 @@ fn newborn(heading: F64) -> Slug? { Slug(heading: heading) }
 
 fn after(take slug: Slug, event: Event) -> Slug? {
   match event {
-    :tick(touches) => _ = slug.tick(touches)
+    :tick(touches, smell) => _ = slug.tick(touches, smell: smell)
     :calm => slug.calm()
   }
 

@@ -36,3 +36,21 @@ pub fn Camera.project(self, point: Vector) -> Vector {
   pixel = @center() + vec2(offset.x, leaned.x) * (@scale() * nearness)
   vec3(pixel.x, pixel.y, leaned.y)
 }
+
+// The place at the focus's depth that's seen at a pixel. There's none above the horizon, which is
+// over 22 units up the canvas.
+pub fn Camera.place_under(self, pixel: Point) -> Vector? {
+  seen = (pixel - @center()) / @scale()
+  below_horizon = eye_height * lean.x + seen.y * lean.y
+  if below_horizon <= 0.0 { return none }
+  @focus + vec3(seen.x * lean.x, seen.y, 0.0) * (eye_height / below_horizon)
+}
+
+test "the place under a pixel is drawn at that pixel" {
+  clearing = Clearing { corner: vec2(20.0, 70.0), size: vec2(320.0, 900.0) }
+  lens = Camera { focus: vec3(7.0, -3.0, 0.0), clearing }
+  pixel = vec2(each(0.0, 150.0, 2000.0), each(-900.0, 0.0, 500.0, 4000.0))
+  place = lens.place_under(pixel) else panic("that's below the horizon")
+  expect place.z == 0.0 and (lens.project(place).xy() - pixel).length() < 1e-6
+  expect lens.place_under(vec2(0.0, -1400.0)) is none
+}
