@@ -7,6 +7,7 @@
   --pulse: #6feeff;
   --trust: #ffc94d;
   --flinch: #ff6a55;
+  --food: #b6ff4d;
   --quiet: #a5c8cf;
   --title-width: 13.75rem;
 }
@@ -118,6 +119,10 @@ aside p { margin: 0.2rem 0 0 }
   font-size: 0.78rem;
   font-variant-numeric: tabular-nums;
 }
+
+#appetite { font: italic 0.95rem/1.25 var(--font-heading) }
+
+#appetite, #tally { color: var(--food) }
 
 .gauge {
   position: relative;
@@ -253,7 +258,7 @@ dialog h2 { font: italic 1.6rem var(--font-heading) }
 
   aside {
     /* The animal needs a clearing this wide to measure half of the window's height. */
-    width: min(12.5rem, 100vw - var(--title-width) - 74vh - 0.4rem);
+    width: min(12.5rem, 100vw - var(--title-width) - 74vh - 0.75rem);
     margin-right: 0.75rem;
     padding: 0.75rem;
   }
@@ -300,7 +305,9 @@ dialog h2 { font: italic 1.6rem var(--font-heading) }
   }
 
   aside { margin: 0.4rem 0.4rem 0 0 }
+}
 
+@media (max-width: 49rem), (max-height: 36rem) {
   main > footer {
     gap: 0.25rem 0.5rem;
     margin: 0 0.25rem 0.3rem;
@@ -321,7 +328,11 @@ dialog h2 { font: italic 1.6rem var(--font-heading) }
 
 /* A control that has a word can do without its icon. */
 
-@media (max-width: 22.4rem), (max-width: 42rem) and (max-height: 44rem) {
+@media (max-width: 22.4rem),
+  (max-width: 44rem) and (max-height: 44rem),
+  (35rem < width <= 44rem) and (max-height: 52rem) {
+  footer .glass { gap: 0 }
+
   .glass > button:not(.toggle) svg { display: none }
 
   .twirl { min-width: 5.25rem }
@@ -371,6 +382,8 @@ dialog h2 { font: italic 1.6rem var(--font-heading) }
     margin-right: 0.75rem;
   }
 
+  h1 { margin: 0 }
+
   /* It keeps its height from one hint to the next, so that the animal holds still. */
   #hint {
     flex: 15rem;
@@ -416,6 +429,9 @@ dialog h2 { font: italic 1.6rem var(--font-heading) }
     margin: 0;
   }
 
+  /* It keeps its line when there's no food, so that dropping some doesn't shift the sea. */
+  #appetite { min-height: 1.2rem }
+
   #reaction { min-height: 3.625rem }
 
   .gauge { margin: 0.35rem 0 }
@@ -423,9 +439,52 @@ dialog h2 { font: italic 1.6rem var(--font-heading) }
   .toasts { width: calc(100vw - 0.6rem) }
 }
 
+/* With no height to spare, the word on food goes beside the ring's verdict. */
+
+@media (orientation: portrait) and (24.5rem <= width < 31rem) and (max-height: 40rem) {
+  aside { grid-template-columns: min(13vh, 100vw - 20.75rem) 1fr }
+
+  #nerves > div {
+    display: flex;
+    flex-wrap: wrap;
+    justify-content: space-between;
+    align-items: center;
+  }
+
+  #appetite {
+    align-content: center;
+    font-size: 0.8rem;
+  }
+}
+
+/* In a window that's nearly square, the instruments stand three abreast. */
+
+@media (orientation: portrait) and (min-width: 31rem) and (min-aspect-ratio: 4/5) {
+  aside {
+    grid-template-columns: min(5.75rem, 11vh) auto 1fr;
+    width: min(36rem, 100vw - 0.75rem);
+  }
+
+  #dial { grid-row: auto }
+
+  #nerves > div { min-width: 10.5rem }
+
+  #reaction {
+    align-content: center;
+    padding: 0 0 0 0.5rem;
+    border-top: none;
+    border-left: 1px solid #9be3ee24;
+  }
+}
+
 /* Here the controls have to keep to one row, so only a screen reader gets the tools' words. */
 
-@media (26rem <= width <= 34rem) and (max-height: 44rem) {
+@media (26rem <= width <= 35rem) and (max-height: 44rem) {
+  .glass.tools > button, .glass > .toggle {
+    width: min(2.5rem, (100vw - 12.25rem) / 7);
+    padding: 0;
+  }
+
   .glass.tools > button svg { display: block }
 
   .tools span {

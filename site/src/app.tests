@@ -1,24 +1,16 @@
 import test_tabs { BrowserTab, TestColor, becomes_true, css, open_blank_tab, open_tab, wait }
 import vectors { vec2 }
-import ./helpers { clearing_of }
+import ./helpers {
+  clearing_of, click_at, dial, dial_color, dial_point, nerves, open_aquarium, reaction, sea,
+  untouched,
+}
 import ./picture/figure { Figure }
 import ./tank { Tank }
 
 with test_tabs
 
-const sea = css("#sea")
-const dial = css("#dial")
 const white = TestColor { r: 255, g: 255, b: 255, a: 255 }
 const gold = TestColor { r: 255, g: 201, b: 77, a: 255 }
-const untouched: List<Text> = ["Last touch", "Nothing has touched it yet."]
-
-// Every frame is painted in software, so there are few of them.
-fn open_aquarium() -> BrowserTab {
-  tab = open_tab("/")
-  tab.set_frame_rate(5)
-  wait(200ms)
-  tab
-}
 
 fn open_paused() -> BrowserTab {
   tab = open_blank_tab()
@@ -28,33 +20,10 @@ fn open_paused() -> BrowserTab {
   tab
 }
 
-fn reaction(tab: BrowserTab) -> List<Text> { tab.texts(css("#reaction h2, #reaction p")) }
-
-fn nerves(tab: BrowserTab) -> List<Text> { tab.texts(css("#nerves p")) }
-
 // What the twirling button says, and which of the others are on.
 fn controls(tab: BrowserTab) -> (List<Text>, List<Text?>) {
-  labels = ["Feather", "Fingertip", "Poke", "Slow motion", "Pause"]
+  labels = ["Feather", "Fingertip", "Poke", "Food", "Slow motion", "Pause"]
   (tab.texts(css(".twirl")), labels.map(label => tab.attribute(label, "aria-pressed")))
-}
-
-// The pixel of the diagram that's toward a spot, at this share of its radius.
-fn dial_point(tab: BrowserTab, spot: Int, share: F64 = 0.78) -> (F64, F64) {
-  radius = tab.bounding_box(dial).width / 2.0
-  angle = F64(3 * spot).to_radians()
-  (radius * (1.0 + share * angle.sin()), radius * (1.0 - share * angle.cos()))
-}
-
-fn dial_color(tab: BrowserTab, spot: Int, share: F64 = 0.78) -> TestColor {
-  (x, y) = dial_point(tab, spot, share: share)
-  tab.color_at(dial, x, y)
-}
-
-fn click_at(tab: BrowserTab, target: Str, x: F64, y: F64) {
-  tab.point_at(target, x, y)
-  tab.pointer_down()
-  tab.pointer_up()
-  wait(200ms)
 }
 
 test "a scarlet animal swims in the middle of blue water" {
@@ -388,7 +357,7 @@ test "no control brings a new animal, whichever was used before it, and a reload
   press_left_side(tab)
   wait(2s)
   tab.pointer_up()
-  keys = ["1", "2", "3", "c", "s", "p", "left", "right"]
+  keys = ["1", "2", "3", "4", "c", "s", "p", "left", "right"]
   for first in keys {
     for second in keys {
       tab.press(first)
@@ -400,7 +369,9 @@ test "no control brings a new animal, whichever was used before it, and a reload
   // Each button is pressed twice, with the twirl circling so that it's also calmed.
   tab.press("c")
   expect becomes_true(10s, () => tab.is_visible("Calm it"))
-  for label in ["Feather", "Poke", "Fingertip", css(".twirl"), "Slow motion", "Pause", "Chimes"] {
+  for label in [
+    "Feather", "Poke", "Food", "Fingertip", css(".twirl"), "Slow motion", "Pause", "Chimes",
+  ] {
     for _ in 0..2 {
       tab.click(label)
       expect not looks_new(tab)
@@ -452,7 +423,7 @@ test "the keyboard can aim past the head, choose a tool and touch" {
 test "holding a key down leaves the controls as one press of it did" {
   set_time_limit(2m)
   tab = open_aquarium()
-  for key in ["c", "1", "2", "3", "s", "p"] {
+  for key in ["c", "1", "2", "3", "4", "s", "p"] {
     before = controls(tab)
     tab.key_down(key)
     if key == "c" { wait(800ms) }

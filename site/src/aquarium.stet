@@ -1,4 +1,5 @@
 // The page's state, and all that can change it.
+import widgets/toasts
 import ./animal/ring { Spot }
 import ./hands { Aim, Hands, Tool }
 import ./tank { Tank }
@@ -10,8 +11,11 @@ const mouse = -3
 // This is just for the var's first value, since the claim in app.stet can't name a var.
 fn tank_on_loading() -> Tank { Tank() }
 
+// What a press does.
+pub type Choice = touch(Tool) | food
+
 pub var tank = tank_on_loading()
-pub var tool = Tool.fingertip
+pub var choice = Choice.touch(:fingertip)
 pub var is_slow = false
 pub var is_paused = Window.matches_media("(prefers-reduced-motion: reduce)")
 
@@ -35,7 +39,7 @@ pub fn toggle_slow() { @is_slow = not @is_slow }
 
 pub fn toggle_pause() { @is_paused = not @is_paused }
 
-pub fn pick(choice: Tool) { @tool = choice }
+pub fn pick(picked: Choice) { @choice = picked }
 
 pub fn twirl_or_calm() {
   @is_paused = false
@@ -56,7 +60,19 @@ pub proof fn each_pointer_has_its_own_hand(one: PointerEvent, other: PointerEven
 pub fn press(id: Int, aim: Aim) {
   @is_paused = false
   if id != keyboard { @marker = none }
-  @tank.hands.press(id, @tool, aim)
+  match @choice {
+    :touch(tool) => @tank.hands.press(id, tool, aim)
+    :food => {
+      // As any press does, this ends a stroke whose release was never reported.
+      lift(id)
+      drop_food(aim)
+    }
+  }
+}
+
+fn drop_food(aim: Aim) {
+  place = @tank.place_for_food(aim) else return
+  if not @tank.drop(place) { toasts.show("That's plenty for now.") }
 }
 
 pub fn move(id: Int, aim: Aim, distance: F64) { @tank.hands.move(id, aim, distance) }

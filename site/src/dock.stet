@@ -1,6 +1,6 @@
 // The controls along the bottom.
 import icons { Icon }
-import ./aquarium
+import ./aquarium { Choice }
 import ./chimes
 import ./field_notes { FieldNotes }
 import ./hands { Tool }
@@ -13,13 +13,11 @@ table icon_of(tool: Tool) -> icons.Drawing {
 
 pub view Dock() {
   <footer>
-    <div class="glass tools" role="group" aria-label="Touch it with">
+    <div class="glass tools" role="group" aria-label="Tools">
       for tool in Tool.all {
-        <button aria-pressed={aquarium.tool == tool} on.click={aquarium.pick(tool)}>
-          <Icon name={icon_of(tool)}/>
-          <span>{tool.label}</span>
-        </button>
+        <ToolButton choice={:touch(tool)} label={tool.label} icon={icon_of(tool)}/>
       }
+      <ToolButton choice={:food} label="Food" icon={icons.grape}/>
     </div>
     <div class="glass">
       <button class="twirl" on.click={aquarium.twirl_or_calm()}>
@@ -47,6 +45,13 @@ pub view Dock() {
       <FieldNotes/>
     </div>
   </footer>
+}
+
+view ToolButton(choice: Choice, label: Str, icon: icons.Drawing) {
+  <button aria-pressed={aquarium.choice == choice} on.click={aquarium.pick(choice)}>
+    <Icon name={icon}/>
+    <span>{label}</span>
+  </button>
 }
 
 view Toggle(label: Str, icon: icons.Drawing, is_on: Bool, on.flip) {

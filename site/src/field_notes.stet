@@ -8,6 +8,7 @@ import ./animal/ring
 import ./aquarium
 import ./journal { Note }
 import ./keys { KeyList }
+import ./words
 
 live found = aquarium.tank.journal.notes
 
@@ -50,6 +51,7 @@ pub view FieldNotes() {
         "wakes its neighbors, and then has to rest for {cell.rest_ticks} ticks, of which there are "
         "{pacemaker.ticks_per_second} a second. Those curls are all that moves it."
       </p>
+      <p id="tally">{words.tally(aquarium.tank.food)}</p>
       <ul class="notes">
         for note in Note.all { <Entry note={note} is_found={@found.has(note)}/> }
       </ul>

@@ -117,7 +117,9 @@ pub spec fn has_only_dwindled(before: Food, after: Food) -> Bool {
   after.dropped == before.dropped
     and after.eaten >= before.eaten
     and after.dissolved >= before.dissolved
-    and every morsel in after.morsels { any older in before.morsels { identical(morsel, older) } }
+    and every morsel in after.morsels {
+      any older in before.morsels { identical(morsel, older) }
+    }
 }
 
 spec fn is_swallowed(morsel: Morsel, animal: Slug) -> Bool {

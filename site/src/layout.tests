@@ -2,14 +2,12 @@
 import test_tabs { BoundingBox, BrowserTab, TestColor, becomes_true, css, open_blank_tab, wait }
 import vectors { vec2 }
 import ./animal/shape { Vector }
-import ./helpers { clearing_of }
+import ./helpers { clearing_of, click_at, sea }
 import ./picture/camera { Camera, Clearing }
 import ./picture/figure { Figure }
 import ./tank { Tank }
 
 with test_tabs
-
-const sea = css("#sea")
 
 const small_windows: List<(Int, Int)> = [
   (568, 300), (568, 320), (640, 360), (780, 300), (600, 580), (320, 550), (375, 550),
@@ -96,10 +94,13 @@ fn faults(tab: BrowserTab, room: Room, width: Int, height: Int) -> List<Text> {
   tab.resize(width, height)
   whole = BoundingBox { x: 0.0, y: 0.0, width: F64(width), height: F64(height) }
   parts = tab.bounding_boxes(css(".glass, h1, #hint, .toast"))
-  instruments = tab.bounding_boxes(css("aside, #dial, .verdict, #reaction .detail"))
+  instruments = tab.bounding_boxes(css("aside, #dial, .verdict, #appetite, #reaction .detail"))
   var found = misfits(parts, whole) + misfits(instruments[1..], instruments[0])
+  found.extend(misfits(tab.bounding_boxes(css("footer button")), whole))
   if instruments.size < 4 { found.push("an instrument is missing") }
-  if tab.overflows_horizontally(css(".glass, .glass p, footer button, h1, #hint, .toast")) {
+  if tab.overflows_horizontally(
+    css(".glass, .glass p, #appetite, footer button, h1, #hint, .toast")
+  ) {
     found.push("some words are cut off")
   }
 
@@ -134,9 +135,34 @@ test "in a small window, a first touch's verdict, figures and announcement can a
   }
 }
 
+test "in a small window, the four tools and the word on food can be read along with all of that" {
+  set_time_limit(4m)
+  room = room_to_swim()
+  for (width, height) in small_windows {
+    tab = open_window(width, height)
+    tab.press("t")
+    wait(1s)
+    for key in ["4", "t"] { tab.press(key) }
+    expect tab.texts(css(".verdict, #appetite, #reaction .detail")) == [
+      "Every pulse meets another.",
+      "Too startled to eat.",
+      "That tickles! It flinched.",
+      "Strength 30, where it could bear 15",
+    ]
+    expect tab.texts(css(".tools button")) == ["Feather", "Fingertip", "Poke", "Food"]
+    expect tab.has_text(css(".toast"), "Ticklish.")
+    expect faults(tab, room, width, height) == []
+    tab.close()
+  }
+}
+
 // These are the smallest sizes, and those on each side of the style sheet's limits.
-const widths = [320, 359, 415, 416, 544, 545, 568, 672, 673, 736, 737, 1279, 1280, 2560]
-const heights = [300, 550, 576, 577, 640, 641, 704, 705, 768, 769, 1440]
+const widths = [
+  320, 359, 391, 392, 415, 416, 495, 496, 560, 561, 568, 704, 705, 736, 737, 784, 785, 1279, 1280,
+  2560,
+]
+
+const heights = [300, 550, 576, 577, 640, 641, 704, 705, 768, 769, 832, 833, 1440]
 
 const common_windows: List<(Int, Int)> = [
   (360, 640), (390, 800), (640, 360), (844, 390), (768, 1024), (1024, 768), (1280, 800),
@@ -146,7 +172,7 @@ const common_windows: List<(Int, Int)> = [
 fn windows_to_try() -> List<(Int, Int)> {
   all = widths.flat_map(width => {
     turning = [(width * 2 - 1) / 3, (width * 2 - 1) / 3 + 1, width - 1, width]
-    (heights[..] + turning).map(height => (width, height))
+    (heights[..] + turning + [width * 5 / 4, width * 5 / 4 + 1]).map(height => (width, height))
   })
 
   common_windows + all.filter(((width, height)) => {
@@ -161,13 +187,17 @@ test "in any window, the title, the panels and the animal each have their own ro
   for (width, height) in windows_to_try() { expect faults(tab, room, width, height) == [] }
 }
 
-test "in any window, there's room for announcements too" {
+test "in any window, there's room for announcements and the longest word on food too" {
   set_time_limit(5m)
   room = room_to_swim()
-  tab = open_window(568, 300)
+  tab = open_window(2000, 300)
+  tab.press("4")
+  click_at(tab, sea, 20.0, 200.0)
+  tab.press("2")
   for _ in 0..7 { tab.press("t") }
   for key in ["right", "right", "right", "right", "right", "t"] { tab.press(key) }
-  wait(1s)
+  wait(5500ms)
+  expect tab.is_visible("The food is too far off.")
   for (width, height) in windows_to_try() { expect faults(tab, room, width, height) == [] }
   expect tab.has_text(css(".toast"), "But not there.")
 }
@@ -224,7 +254,7 @@ test "every control can be reached by its name, and no announcement covers the o
   expect not tab.is_visible(css(".toast"))
   tab.click("Close")
   expect tab.is_visible(css(".toast"))
-  for label in ["Feather", "Fingertip", "Poke", "Slow motion", "Pause", "Chimes"] {
+  for label in ["Feather", "Fingertip", "Poke", "Food", "Slow motion", "Pause", "Chimes"] {
     tab.click(label)
     expect tab.attribute(label, "aria-pressed") == "true"
   }

@@ -15,6 +15,7 @@ const leeway = 24.0
 pub view NervePanel() {
   live summary = words.pulses(aquarium.tank.circling())
   live detail = words.timing(aquarium.tank.circling())
+  live interest = aquarium.tank.food.interest(aquarium.tank.slug)
 
   <section id="nerves" aria-label="The nerve ring">
     <canvas
@@ -33,6 +34,9 @@ pub view NervePanel() {
       <h2>"Nerve ring, head at top"</h2>
       <p class="verdict">{@summary}</p>
       <p class="detail">{@detail}</p>
+      <div id="appetite" role="status">
+        if @interest is some(interest) { {words.appetite(interest)} }
+      </div>
     </div>
   </section>
 }

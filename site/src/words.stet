@@ -2,6 +2,7 @@
 import ./animal/ring { Spot }
 import ./animal/skin
 import ./animal/slug { Reaction }
+import ./food { Food, Interest }
 import ./tank { Circling }
 
 pub table place(spot: Spot) -> Str {
@@ -39,4 +40,15 @@ pub fn timing(circling: Circling?) -> Text {
   Circling { surplus, seconds } = circling else return "They cancel in pairs."
   way = if surplus > 0 { "Clockwise" } else { "Counterclockwise" }
   "{way}, for {seconds / 60}:{(seconds % 60).zero_pad(2)}"
+}
+
+pub table appetite(interest: Interest) -> Str {
+  :startled => "Too startled to eat."
+  :dizzy    => "Too dizzy to eat."
+  :smelling => "It smells food."
+  :too_far  => "The food is too far off."
+}
+
+pub fn tally(food: Food) -> Text {
+  "Eaten: {food.eaten}. Dissolved: {food.dissolved}. In the water: {food.morsels.size}."
 }

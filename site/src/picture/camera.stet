@@ -4,7 +4,7 @@ import ../animal/shape { Vector }
 
 pub type Point = vectors.Vec2<F64>
 
-const eye_height = 10.0
+pub const eye_height = 10.0
 
 // The view leans a little from the vertical, so that the ripples show in outline.
 const lean: Point = vec2(0.42.cos(), 0.42.sin())

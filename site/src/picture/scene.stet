@@ -7,6 +7,7 @@ import ./camera { Clearing }
 import ./figure { Figure }
 import ./dyes { Dyes }
 import ./lights
+import ./morsels
 import ./solids
 import ./water { Backdrop }
 
@@ -31,5 +32,6 @@ pub fn Painter.paint(self, tank: Tank, clearing: Clearing, marker: Spot?) {
   solids.paint(@pen, @dyes, pieces, camera.scale())
   lights.paint_nerves(@pen, @halo, figure, tank.slug.nerves)
   lights.paint_flashes(@pen, figure, tank.wake.flashes, tank.blend)
+  morsels.paint(@pen, camera, tank.food.morsels, F64(tank.ticks) + tank.blend)
   if marker is some(spot) { lights.paint_marker(@pen, figure, spot) }
 }

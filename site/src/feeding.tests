@@ -1,0 +1,214 @@
+// Feeding it, as a visitor does.
+import test_tabs { BrowserTab, TestColor, becomes_true, css, open_blank_tab, wait }
+import vectors { vec2 }
+import ./animal/shape { Vector }
+import ./helpers {
+  clearing_of, click_at, dial, dial_color, dial_point, nerves, open_aquarium, reaction, sea,
+  untouched,
+}
+import ./picture/figure { Figure }
+import ./tank { Tank }
+
+with test_tabs
+
+fn appetite(tab: BrowserTab) -> Text { tab.texts(css("#appetite")).join("") }
+
+fn tally(tab: BrowserTab) -> Text {
+  tab.click(css("footer button", showing: "Notes"))
+  said = tab.texts(css("#tally")).join("")
+  tab.click("Close")
+  said
+}
+
+fn is_green(color: TestColor) -> Bool { color.g > 200 and color.g > color.r and color.b < 170 }
+
+// Its animal is a new Tank's until something ends the pause, and each frame then lasts 250ms.
+fn open_still(width: Int = 1280, height: Int = 800) -> BrowserTab {
+  tab = open_blank_tab()
+  tab.set_reduced_motion(true)
+  tab.resize(width, height)
+  tab.visit("/")
+  tab.set_frame_rate(4)
+  wait(250ms)
+  tab
+}
+
+// Pauses again before the next frame, so that what was dropped is drawn just where it fell.
+fn hold_still(tab: BrowserTab) {
+  expect tab.attribute("Pause", "aria-pressed") == "false"
+  tab.press("p")
+  wait(250ms)
+}
+
+fn press_at(tab: BrowserTab, target: Str, x: F64, y: F64) {
+  tab.point_at(target, x, y)
+  tab.pointer_down()
+  tab.pointer_up()
+}
+
+fn color_over(tab: BrowserTab, twin: Tank, place: Vector) -> TestColor {
+  at = Figure(twin, clearing_of(tab)).camera.project(place)
+  tab.color_at(sea, at.x, at.y)
+}
+
+test "a press in the sea drops a morsel under the pointer, even over the animal, and ends a pause" {
+  set_time_limit(2m)
+  (width, height, x, y) =
+    each((1280, 800, 150.0, 600.0), (1280, 800, 694.0, 470.0), (320, 550, 130.0, 230.0))
+  tab = open_still(width: width, height: height)
+  expect not is_green(tab.color_at(sea, x, y)) and appetite(tab) == ""
+  before = clearing_of(tab)
+  tab.click("Food")
+  press_at(tab, sea, x, y)
+  hold_still(tab)
+  expect is_green(tab.color_at(sea, x, y)) and clearing_of(tab) == before
+  expect appetite(tab) == "It smells food." and tab.is_visible("Nothing has touched it yet.")
+}
+
+test "a press on the diagram drops one half a length beyond that spot of the hem" {
+  set_time_limit(2m)
+  tab = open_still()
+  tab.click("Food")
+  (x, y) = dial_point(tab, 60)
+  press_at(tab, dial, x, y)
+  hold_still(tab)
+
+  // The flat hem is 1.66 behind the animal's middle, and a length is 3.18.
+  twin = Tank()
+  behind = twin.pose().locate(Vector { x: -1.66 - 1.59, y: 0.0, z: 0.0 })
+  expect is_green(color_over(tab, twin, Vector { ..behind, z: 0.0 }))
+  expect tally(tab) == "Eaten: 0. Dissolved: 0. In the water: 1." and reaction(tab) == untouched
+}
+
+test "a drag drops one morsel and doesn't touch it, and a sixth morsel is refused" {
+  set_time_limit(2m)
+  tab = open_aquarium()
+  tab.click("Food")
+  tab.point_at(sea, 150.0, 600.0)
+  tab.pointer_down()
+  for (x, y) in [(400.0, 500.0), (650.0, 450.0), (900.0, 600.0)] {
+    tab.point_at(sea, x, y)
+    wait(200ms)
+  }
+
+  tab.pointer_up()
+  expect tally(tab) == "Eaten: 0. Dissolved: 0. In the water: 1." and reaction(tab) == untouched
+  for _ in 0..5 {
+    expect not tab.has_text(css("body"), "That's plenty for now.")
+    click_at(tab, sea, 150.0, 600.0)
+  }
+
+  expect tab.has_text(css(".toast"), "That's plenty for now.")
+  expect tally(tab) == "Eaten: 0. Dissolved: 0. In the water: 5." and reaction(tab) == untouched
+}
+
+test "each finger drops its own morsel, while one that began with a fingertip goes on stroking" {
+  set_time_limit(2m)
+  tab = open_aquarium()
+  tab.finger_down(dial, 22.0, 105.0)
+  tab.press("4")
+  tab.finger_down(sea, 150.0, 600.0, finger: 2)
+  tab.finger_down(dial, 190.0, 105.0, finger: 3)
+  wait(2s)
+  expect reaction(tab)[..2] == ["Last touch: left side", "It's used to that here."]
+  tab.cancel_touch()
+  expect tally(tab) == "Eaten: 0. Dissolved: 0. In the water: 2."
+}
+
+test "it's too dizzy to eat a morsel at its mouth, until it's calmed" {
+  set_time_limit(4m)
+  tab = open_still()
+  var twin = Tank()
+  tab.click("Twirl it")
+  twin.twirl()
+  wait(4s)
+  for _ in 0..16 { twin.advance(0.25) }
+  tab.click("Food")
+  mouth = Figure(twin, clearing_of(tab)).project(shape.mouth)
+  press_at(tab, sea, mouth.x, mouth.y)
+  expect appetite(tab) == "Too dizzy to eat."
+  wait(20s)
+  expect nerves(tab)[0].ends_with(" circling.")
+  expect tally(tab) == "Eaten: 0. Dissolved: 0. In the water: 1."
+  tab.click("Calm it")
+  expect becomes_true(15s, () => tab.is_visible("Twirl it"))
+  expect becomes_true(40s, () => appetite(tab) == "")
+  expect tally(tab) == "Eaten: 1. Dissolved: 0. In the water: 0."
+}
+
+test "food that's too far off dissolves after two of its minutes, and a pause doesn't count" {
+  set_time_limit(5m)
+  tab = open_still(width: 2000, height: 300)
+  tab.click("Food")
+  press_at(tab, sea, 20.0, 200.0)
+  expect appetite(tab) == "The food is too far off."
+  wait(10s)
+  tab.click("Pause")
+  wait(10s)
+  tab.click("Pause")
+  wait(109s)
+  expect tally(tab) == "Eaten: 0. Dissolved: 0. In the water: 1."
+  expect appetite(tab) == "The food is too far off."
+
+  // Its pulses are just where those of an animal with no food are.
+  var unfed = Tank()
+  for _ in 0..119 * 4 { unfed.advance(0.25) }
+  for spot in unfed.slug.nerves.firing_spots() {
+    at = Figure(unfed, clearing_of(tab)).edge(F64(spot))
+    expect tab.color_at(sea, at.x, at.y).g > 240
+  }
+
+  wait(2s)
+  expect tally(tab) == "Eaten: 0. Dissolved: 1. In the water: 0." and appetite(tab) == ""
+}
+
+test "a morsel fades before it dissolves" {
+  set_time_limit(5m)
+  tab = open_still(width: 320, height: 550)
+  var twin = Tank()
+  tab.click("Twirl it")
+  twin.twirl()
+  wait(4s)
+  for _ in 0..16 { twin.advance(0.25) }
+
+  // A twirling animal stays near where it is, so this stays in view.
+  tab.click("Food")
+  press_at(tab, sea, 160.0, 200.0)
+  place = twin.place_for_food(:canvas(vec2(160.0, 200.0), clearing_of(tab))) else panic("no place")
+  for (seconds, is_bright) in [(95, true), (23, false)] {
+    wait(1s * seconds)
+    for _ in 0..4 * seconds { twin.advance(0.25) }
+    expect is_green(color_over(tab, twin, place)) == is_bright
+  }
+
+  expect appetite(tab) == "Too dizzy to eat."
+}
+
+test "holding T drops one morsel, half a length in front of the hem, and it's eaten" {
+  set_time_limit(4m)
+  tab = open_aquarium()
+  for key in ["p", "4"] { tab.press(key) }
+  tab.key_down("t")
+  expect tab.attribute("Pause", "aria-pressed") == "false"
+  for _ in 0..5 {
+    wait(200ms)
+    tab.key_repeat("t")
+  }
+
+  tab.key_up("t")
+  expect tally(tab) == "Eaten: 0. Dissolved: 0. In the water: 1."
+  expect becomes_true(39s, () => appetite(tab) == "")
+  expect tally(tab) == "Eaten: 1. Dissolved: 0. In the water: 0." and reaction(tab) == untouched
+}
+
+test "T drops its morsel in front of the hem, until the arrows aim elsewhere" {
+  set_time_limit(2m)
+  tab = open_still()
+  (presses, x) = each((0, 1.52 + 1.59), (12, -1.66 - 1.59))
+  for _ in 0..presses { tab.press("right") }
+  for key in ["4", "t"] { tab.press(key) }
+  hold_still(tab)
+  twin = Tank()
+  beyond = twin.pose().locate(Vector { x, y: 0.0, z: 0.0 })
+  expect is_green(color_over(tab, twin, Vector { ..beyond, z: 0.0 }))
+}
