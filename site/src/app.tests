@@ -342,12 +342,12 @@ test "trust and discoveries outlast a change of tool, slow motion and a pause" {
   for key in ["1", "3", "2", "s", "s", "p", "p"] { tab.press(key) }
   (x, y) = dial_point(tab, 90)
   click_at(tab, dial, x, y)
-  expect reaction(tab) == trusting_left and tab.is_visible("Notes 2/7")
+  expect reaction(tab) == trusting_left and tab.is_visible("Notes 2/9")
 }
 
 fn looks_new(tab: BrowserTab) -> Bool {
   screen = tab.screen()
-  screen.contains("Nothing has touched it yet.") or screen.contains("Notes 0/7")
+  screen.contains("Nothing has touched it yet.") or screen.contains("Notes 0/9")
 }
 
 test "no control brings a new animal, whichever was used before it, and a reload does" {
@@ -395,14 +395,14 @@ test "a discovery is announced and noted, and the hint moves on" {
   set_time_limit(2m)
   tab = open_aquarium()
   expect tab.texts(css("#hint")) == ["Touch its skirt with a fingertip, and watch the pulses run."]
-  expect tab.is_visible("Notes 0/7")
+  expect tab.is_visible("Notes 0/9")
   click_at(tab, sea, 694.0, 470.0)
   lesson = "It flinches when a touch is stronger than that spot can bear."
   expect tab.has_text(css(".toast"), "Ticklish. {lesson}")
   expect tab.texts(css("#hint")) == ["Press and stroke one spot slowly, until it stops flinching."]
-  tab.click("Notes 1/7")
+  tab.click("Notes 1/9")
   expect tab.texts(css(".notes .found")) == ["Ticklish {lesson}"]
-  expect tab.count(css(".notes li")) == 7
+  expect tab.count(css(".notes li")) == 9
   tab.click("Close")
   expect tab.count(css(".notes li")) == 0
 }
@@ -551,11 +551,11 @@ test "on a phone, the far side can be tapped while two discoveries are announced
   tab.finger_down(sea, 200.0, 320.0)
   wait(3s)
   tab.finger_up()
-  expect tab.is_visible("Notes 2/7") and tab.has_text(css(".toast"), "Used to you.")
+  expect tab.is_visible("Notes 2/9") and tab.has_text(css(".toast"), "Used to you.")
   tab.finger_down(sea, 160.0, 200.0)
   tab.finger_up()
   wait(200ms)
-  expect tab.is_visible("Notes 3/7") and tab.has_text(css(".toast"), "But not there.")
+  expect tab.is_visible("Notes 3/9") and tab.has_text(css(".toast"), "But not there.")
 }
 
 test "on a small phone, only the controls and the diagram keep a tap from the animal" {

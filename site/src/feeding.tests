@@ -80,6 +80,42 @@ test "a press on the diagram drops one half a length beyond that spot of the hem
   expect tally(tab) == "Eaten: 0. Dissolved: 0. In the water: 1." and reaction(tab) == untouched
 }
 
+test "it finds a morsel that's behind it, with no touch and nothing circling, and that's Supper" {
+  set_time_limit(4m)
+  tab = open_aquarium()
+  tab.click("Food")
+  click_at(tab, sea, 150.0, 600.0)
+  for _ in 1..200 {
+    if appetite(tab) == "" { break }
+    expect appetite(tab) == "It smells food." and reaction(tab) == untouched
+    expect nerves(tab) == ["Every pulse meets another.", "They cancel in pairs."]
+    wait(200ms)
+  }
+
+  lesson = "A smell starts pulses on the food's side, and their ripples draw it there."
+  expect tab.has_text(css(".toast"), "Supper. {lesson}") and tab.is_visible("Notes 1/9")
+  expect tally(tab) == "Eaten: 1. Dissolved: 0. In the water: 0." and reaction(tab) == untouched
+}
+
+test "it's too startled to eat for five seconds, and a flinch while it smells puts it off its food" {
+  set_time_limit(2m)
+  tab = open_aquarium()
+  wait(800ms)
+  tab.press("t")
+  wait(500ms)
+  tab.press("4")
+  press_at(tab, sea, 150.0, 600.0)
+  wait(3.5s)
+  expect appetite(tab) == "Too startled to eat."
+  wait(2s)
+  expect appetite(tab) == "It smells food." and tab.is_visible("Notes 1/9")
+  for key in ["3", "t"] { tab.press(key) }
+  wait(200ms)
+  expect appetite(tab) == "Too startled to eat."
+  lesson = "For five seconds after a flinch, it neither smells nor eats."
+  expect tab.has_text(css(".toast"), "Off its food. {lesson}")
+}
+
 test "a drag drops one morsel and doesn't touch it, and a sixth morsel is refused" {
   set_time_limit(2m)
   tab = open_aquarium()

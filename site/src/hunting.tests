@@ -141,6 +141,40 @@ test "at any moment of a hunt it can be twirled, and food doesn't calm it, but C
   expect eats_within(edit tank, 40)
 }
 
+test "Supper is found by its first meal, and not by smelling" {
+  var tank = Tank()
+  drop_at(edit tank, 0.5, 0)
+  while tank.food.eaten == 0 {
+    expect tank.journal.notes == []
+    swim(edit tank, 1)
+  }
+
+  expect tank.journal.notes == [:supper]
+}
+
+test "Off its food takes a flinch, while it smells a morsel" {
+  (lengths, tool, is_twirled, is_found) = each(
+    (2.0, Tool.poke, false, true),
+    (2.0, Tool.feather, false, false),
+    (3.5, Tool.poke, false, false),
+    (2.0, Tool.poke, true, false),
+  )
+  var tank = Tank()
+  if is_twirled { tank.twirl() }
+  swim(edit tank, 60)
+  drop_at(edit tank, lengths, 90)
+  tap(edit tank, tool, 30)
+  expect tank.journal.notes.has(:off_its_food) == is_found
+}
+
+test "a second flinch doesn't put it off food that it's too startled to smell" {
+  var tank = Tank()
+  tap(edit tank, :poke, 0)
+  drop_at(edit tank, 1.0, 0)
+  tap(edit tank, :poke, 0)
+  expect tank.journal.notes == [:flinch]
+}
+
 type Step = drop(u8, u8) | tap(Tool, Spot) | twirl | calm | swim(u8)
 
 // These can't last long enough for a morsel to dissolve.

@@ -13,26 +13,32 @@ pub table Note | title: Str {
   lap          | "Round and round"
   minute       | "The long dance"
   friends      | "Old friends"
+  supper       | "Supper"
+  off_its_food | "Off its food"
 }
 
 pub table hint(note: Note) -> Str {
-  :flinch     => "Touch its skirt with a fingertip, and watch the pulses run."
-  :trust      => "Press and stroke one spot slowly, until it stops flinching."
-  :elsewhere  => "While one spot is gold, try a fingertip on the other side."
-  :somersault => "Choose Poke, and give it a prod."
-  :lap        => "Tap a pulse just where its glow runs out, or choose Twirl it."
-  :minute     => "Leave a pulse circling for a whole minute."
-  :friends    => "Stroke gently all the way round, until the whole skirt is gold."
+  :flinch       => "Touch its skirt with a fingertip, and watch the pulses run."
+  :trust        => "Press and stroke one spot slowly, until it stops flinching."
+  :elsewhere    => "While one spot is gold, try a fingertip on the other side."
+  :somersault   => "Choose Poke, and give it a prod."
+  :lap          => "Tap a pulse just where its glow runs out, or choose Twirl it."
+  :minute       => "Leave a pulse circling for a whole minute."
+  :friends      => "Stroke gently all the way round, until the whole skirt is gold."
+  :supper       => "Choose Food, drop a morsel nearby, and watch it hunt."
+  :off_its_food => "Drop a morsel, and make it flinch while it smells that."
 }
 
 pub table lesson(note: Note) -> Str {
-  :flinch     => "It flinches when a touch is stronger than that spot can bear."
-  :trust      => "Each gentle touch lets a spot bear more. It forgets within three minutes."
-  :elsewhere  => "Every spot keeps its own memory, so the rest stays ticklish."
-  :somersault => "A hard flinch shoves the water on one side, and that rolls it over."
-  :lap        => "Resting cells block one way, which leaves a pulse with no partner to cancel."
-  :minute     => "The head puts up with this for three minutes, and then sends a pulse to meet it."
-  :friends    => "A still fingertip couldn't startle it anywhere. A poke always will."
+  :flinch       => "It flinches when a touch is stronger than that spot can bear."
+  :trust        => "Each gentle touch lets a spot bear more. It forgets within three minutes."
+  :elsewhere    => "Every spot keeps its own memory, so the rest stays ticklish."
+  :somersault   => "A hard flinch shoves the water on one side, and that rolls it over."
+  :lap          => "Resting cells block one way, which leaves a pulse with no partner to cancel."
+  :minute       => "The head puts up with this for three minutes, and then sends a pulse to meet it."
+  :friends      => "A still fingertip couldn't startle it anywhere. A poke always will."
+  :supper       => "A smell starts pulses on the food's side, and their ripples draw it there."
+  :off_its_food => "For five seconds after a flinch, it neither smells nor eats."
 }
 
 pub type Journal {
@@ -45,15 +51,18 @@ pub fn Journal.new() -> Journal { Journal {} }
 
 pub fn Journal.next_to_find(self) -> Note? { Note.all.first_where(note => not @notes.has(note)) }
 
+// `was_smelling` is whether it smelled a morsel as the tick began.
+pub data Feeding { was_smelling: Bool = false, has_eaten: Bool = false }
+
 // Looks at the animal after a tick.
-pub fn Journal.observe(edit self, animal: Slug, reactions: [Reaction]) {
+pub fn Journal.observe(edit self, animal: Slug, reactions: [Reaction], feeding: Feeding) {
   if animal.body.pose.skyward().z < -0.5 { @has_turned_over = true }
   for note in Note.all {
-    if not @notes.has(note) and @sees(note, animal, reactions) { @notes.push(note) }
+    if not @notes.has(note) and @sees(note, animal, reactions, feeding) { @notes.push(note) }
   }
 }
 
-fn Journal.sees(self, note: Note, animal: Slug, reactions: [Reaction]) -> Bool {
+fn Journal.sees(self, note: Note, animal: Slug, reactions: [Reaction], feeding: Feeding) -> Bool {
   match note {
     :flinch => reactions.any(it => it.flinched)
     :trust => reactions.any(it => not it.flinched and it.touch.strength > skin.ticklish_limit)
@@ -62,6 +71,8 @@ fn Journal.sees(self, note: Note, animal: Slug, reactions: [Reaction]) -> Bool {
     :lap => animal.pacemaker.circling_ticks >= ring.size
     :minute => animal.pacemaker.circling_ticks >= 60 * ticks_per_second
     :friends => ring.all_spots.all(spot => animal.skin.tolerance(spot) >= Tool.fingertip.lightest)
+    :supper => feeding.has_eaten
+    :off_its_food => feeding.was_smelling and reactions.any(it => it.flinched)
   }
 }
 

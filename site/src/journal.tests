@@ -6,7 +6,7 @@ fn Visit.watch(edit self, ticks: Int) {
 
 fn Visit.tick(edit self, touches: [Touch]) {
   reactions = @animal.tick(touches)
-  @journal.observe(@animal, reactions)
+  @journal.observe(@animal, reactions, Feeding {})
 }
 
 test "nothing is discovered by only watching" {

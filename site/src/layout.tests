@@ -242,6 +242,14 @@ test "the tightest windows have room for every announcement and every hint" {
   }
 
   expect_room_for(tab, room, "Old friends.")
+  tab.click("Calm it")
+  expect becomes_true(20s, () => tab.is_visible("Twirl it"))
+  for key in ["4", "t"] { tab.press(key) }
+  expect_room_for(tab, room, "Supper.")
+  for key in ["t", "3", "t"] { tab.press(key) }
+  expect_room_for(tab, room, "Off its food.")
+  for key in ["4", "t", "t", "t", "t", "t", "t"] { tab.press(key) }
+  expect_room_for(tab, room, "That's plenty for now.")
 }
 
 test "every control can be reached by its name, and no announcement covers the open notes" {
@@ -250,7 +258,7 @@ test "every control can be reached by its name, and no announcement covers the o
   tab = open_window(width, height)
   tab.press("t")
   wait(1s)
-  tab.click("Notes 1/7")
+  tab.click("Notes 1/9")
   expect not tab.is_visible(css(".toast"))
   tab.click("Close")
   expect tab.is_visible(css(".toast"))

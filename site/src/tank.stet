@@ -10,7 +10,7 @@ import ./animal/skin { Touch }
 import ./animal/slug { Reaction, Slug }
 import ./food { Food, Morsel }
 import ./hands { Aim, Hands, Tool }
-import ./journal { Journal }
+import ./journal { Feeding, Journal }
 import ./picture/camera { Camera }
 import ./picture/figure { Figure }
 import ./wake { Wake }
@@ -154,9 +154,10 @@ fn Tank.tick(edit self) {
   @last_pose = @slug.body.pose
   reactions = @slug.tick(touches, smell: smell)
   @events = proof_only(@events + [Event.tick(touches, smell)])
-  _ = @food.tick(@slug, @ticks)
+  meal = @food.tick(@slug, @ticks)
   if reactions[..by_hand.size].last() is some(reaction) { @last_reaction = reaction }
-  @journal.observe(@slug, reactions)
+  feeding = Feeding { was_smelling: smell is not none, has_eaten: not meal.is_empty() }
+  @journal.observe(@slug, reactions, feeding)
   @wake.tick(@slug, reactions)
 }
 
