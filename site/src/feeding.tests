@@ -11,6 +11,8 @@ import ./tank { Tank }
 
 with test_tabs
 
+const lime = TestColor { r: 182, g: 255, b: 77, a: 255 }
+
 fn appetite(tab: BrowserTab) -> Text { tab.texts(css("#appetite")).join("") }
 
 fn tally(tab: BrowserTab) -> Text {
@@ -114,6 +116,32 @@ test "it's too startled to eat for five seconds, and a flinch while it smells pu
   expect appetite(tab) == "Too startled to eat."
   lesson = "For five seconds after a flinch, it neither smells nor eats."
   expect tab.has_text(css(".toast"), "Off its food. {lesson}")
+}
+
+test "a smell's pulses start in green, on the hem and the diagram, which points to the morsel" {
+  set_time_limit(2m)
+  tab = open_still()
+  var twin = Tank()
+  tab.click("Food")
+  press_at(tab, sea, 760.0, 680.0)
+  place = twin.place_for_food(:canvas(vec2(760.0, 680.0), clearing_of(tab))) else panic("no place")
+  expect twin.drop(place)
+  wait(1s)
+  for _ in 0..4 { twin.advance(0.25) }
+  hold_still(tab)
+  whiff = twin.wake.flashes.last_where(it => it.cause == :smell) else panic("it smelled nothing")
+  at = Figure(twin, clearing_of(tab)).edge(F64(whiff.spot))
+  expect tab.color_at(sea, at.x, at.y) == lime and dial_color(tab, whiff.spot) == lime
+
+  // The morsel is to its right and behind its mouth. The head's own beats aren't green.
+  expect dial_color(tab, 42, share: 0.3) == lime
+  expect not [0, 25, 60, 90].any(spot => dial_color(tab, spot, share: 0.3) == lime)
+  expect not [0, 60, 90].any(spot => dial_color(tab, spot) == lime)
+
+  // Once it's startled, there's no morsel that it smells.
+  for key in ["3", "t"] { tab.press(key) }
+  wait(750ms)
+  expect not List.filled_by(24, step => dial_color(tab, 5 * step, share: 0.3)).has(lime)
 }
 
 test "a drag drops one morsel and doesn't touch it, and a sixth morsel is refused" {

@@ -11,7 +11,7 @@ pub const remembered_ticks = 72
 // A speck of plankton, which lights up when the skirt pushes the water that it's in.
 pub data Glint { position: Vector, velocity: Vector, age: Int = 0 }
 
-pub type Cause = collision | caress | flinch
+pub type Cause = collision | caress | flinch | smell
 
 // It marks where something has just happened on the edge.
 pub data Flash { spot: Spot, cause: Cause, age: Int = 0 }
@@ -41,6 +41,8 @@ pub fn Wake.tick(edit self, slug: Slug, reactions: [Reaction]) {
     cause = if reaction.flinched { Cause.flinch } else { Cause.caress }
     @flashes.push(Flash { spot: reaction.touch.spot, cause })
   }
+
+  if slug.fired_by_smell is some(spot) { @flashes.push(Flash { spot, cause: :smell }) }
 
   @firings.insert(0, slug.nerves.firing_spots())
   @firings.truncate(remembered_ticks)

@@ -3,10 +3,11 @@
 import browser
 import math { tau }
 import vectors { vec2 }
+import ../animal/nose
 import ../animal/ring { Ring, Spot }
 import ../animal/skin { Skin }
 import ../tank { Tank }
-import ../wake
+import ../wake { Flash }
 import ./camera { Point }
 import ./lights
 
@@ -36,6 +37,10 @@ pub fn paint(pen: CanvasRenderingContext2D, tank: Tank) {
   paint_trust(pen, tank.slug.skin)
   paint_history(pen, tank.wake.firings)
   paint_cells(pen, tank.slug.nerves)
+  paint_smells(pen, tank.wake.flashes)
+  if tank.food.smelled_by(tank.slug) is some(morsel) {
+    paint_needle(pen, nose.bearing(tank.pose(), morsel.position))
+  }
 }
 
 fn paint_trust(pen: CanvasRenderingContext2D, memory: Skin) {
@@ -77,6 +82,30 @@ fn paint_cells(pen: CanvasRenderingContext2D, nerves: Ring) {
     pen.line_width = if state == :firing { 0.04 } else { 0.027 }
     paint_spoke(pen, spot, ring_radius - half_length, ring_radius + half_length)
   }
+}
+
+// Marks the cells that a smell has just fired.
+fn paint_smells(pen: CanvasRenderingContext2D, flashes: [Flash]) {
+  pen.fill_style = lights.smell_color
+  for flash in flashes {
+    if flash.cause != :smell { continue }
+    at = direction(flash.spot) * ring_radius
+    pen.begin_path()
+    pen.arc(at.x, at.y, 0.11 * (1.0 - F64(flash.age) / F64(wake.flash_ticks)).sqrt(), 0, tau)
+    pen.fill()
+  }
+}
+
+// An arrowhead in the middle, which points as a compass does.
+fn paint_needle(pen: CanvasRenderingContext2D, spot: Spot) {
+  pen.fill_style = lights.smell_color
+  pen.begin_path()
+  for corner in [vec2(0.52, 0.0), vec2(0.06, 0.16), vec2(0.17, 0.0), vec2(0.06, -0.16)] {
+    at = corner.rotate(direction(spot))
+    pen.line_to(at.x, at.y)
+  }
+
+  pen.fill()
 }
 
 fn paint_spoke(pen: CanvasRenderingContext2D, spot: Spot, from: F64, to: F64) {

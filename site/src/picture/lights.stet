@@ -8,6 +8,9 @@ import ../wake { Flash, Glint }
 import ./camera { Camera }
 import ./figure { Figure }
 
+// A smell's pulses start in the green of the food.
+pub const smell_color = "#b6ff4d"
+
 // A cell is brightest as it fires, and dims through its rest. So a dark cell is a ready one.
 pub fn brightness(state: Cell) -> F64 {
   claim (result == 0.0) == (state == :ready)
@@ -95,6 +98,7 @@ pub fn paint_flashes(pen: CanvasRenderingContext2D, figure: Figure, flashes: [Fl
       :collision => paint_sparks(pen, left)
       :caress => paint_ripple(pen, left, 0.26, "#ffe29a")
       :flinch => paint_ripple(pen, left, 0.55, "#ffb3a6")
+      :smell => paint_whiff(pen, left)
     }
   }
 
@@ -110,6 +114,14 @@ fn paint_sparks(pen: CanvasRenderingContext2D, left: F64) {
     pen.arc((1.0 - left * left) * (0.14 + 0.018 * F64(spark)), 0, 0.017 * left, 0, tau)
     pen.fill()
   }
+}
+
+fn paint_whiff(pen: CanvasRenderingContext2D, left: F64) {
+  paint_ripple(pen, left, 0.34, smell_color)
+  pen.fill_style = smell_color
+  pen.begin_path()
+  pen.arc(0, 0, 0.085 * left.sqrt(), 0, tau)
+  pen.fill()
 }
 
 fn paint_ripple(pen: CanvasRenderingContext2D, left: F64, radius: F64, color: Str) {
