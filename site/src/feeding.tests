@@ -144,6 +144,22 @@ test "a smell's pulses start in green, on the hem and the diagram, which points 
   expect not List.filled_by(24, step => dial_color(tab, 5 * step, share: 0.3)).has(lime)
 }
 
+test "a meal sends a glow down its back, which then fades" {
+  set_time_limit(2m)
+  tab = open_still(width: 640, height: 480)
+  var twin = Tank()
+  tab.click("Food")
+  mouth = Figure(twin, clearing_of(tab)).project(shape.mouth)
+  press_at(tab, sea, mouth.x, mouth.y)
+  expect twin.drop(twin.slug.mouth())
+  for (seconds, is_glowing) in [(1, true), (2, false)] {
+    wait(1s * seconds)
+    for _ in 0..4 * seconds { twin.advance(0.25) }
+    back = twin.pose().locate(Vector { x: 0.25, y: 0.0, z: 0.2 })
+    expect (color_over(tab, twin, back).g > 150) == is_glowing
+  }
+}
+
 test "a drag drops one morsel and doesn't touch it, and a sixth morsel is refused" {
   set_time_limit(2m)
   tab = open_aquarium()

@@ -158,7 +158,7 @@ fn Tank.tick(edit self) {
   if reactions[..by_hand.size].last() is some(reaction) { @last_reaction = reaction }
   feeding = Feeding { was_smelling: smell is not none, has_eaten: not meal.is_empty() }
   @journal.observe(@slug, reactions, feeding)
-  @wake.tick(@slug, reactions)
+  @wake.tick(@slug, reactions, meal)
 }
 
 fn Tank.spot_under(self, aim: Aim) -> Spot? {

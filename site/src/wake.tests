@@ -2,7 +2,7 @@ test "plain swimming sends water backward, and its pulses flash only at the tail
   var slug = Slug(), wake = Wake(), flashed = List<Spot>()
   for _ in 0..300 {
     _ = slug.tick([])
-    wake.tick(slug, [])
+    wake.tick(slug, [], [])
     flashed.extend(wake.flashes.filter(flash => flash.age == 0).map(flash => flash.spot))
   }
 

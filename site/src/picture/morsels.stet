@@ -1,9 +1,13 @@
 // A morsel is a sprig of sea grapes. It's painted over the animal, so the skirt never hides it.
 import browser
-import math { tau }
+import math { pi, tau }
+import vectors { vec2, vec3 }
 import ../animal/pacemaker { ticks_per_second }
+import ../animal/shape
 import ../food { Morsel }
-import ./camera { Camera }
+import ../wake { Meal }
+import ./camera { Camera, Point }
+import ./figure { Figure }
 
 const fading_ticks = 20.0 * F64(ticks_per_second)
 const splash_ticks = 18.0
@@ -26,6 +30,53 @@ pub fn paint(pen: CanvasRenderingContext2D, lens: Camera, morsels: [Morsel], now
     paint_sprig(pen, F64(morsel.dropped_at) + age / 70.0)
     if age < splash_ticks { paint_splash(pen, 1.0 - age / splash_ticks) }
     pen.restore()
+  }
+}
+
+// The grapes swirl into its mouth, a glow slides down its back, and it blows a few bubbles.
+pub fn paint_meals(pen: CanvasRenderingContext2D, figure: Figure, meals: [Meal], blend: F64) {
+  scale = figure.camera.scale()
+  mouth = figure.project(shape.mouth).xy()
+  for meal in meals {
+    done = (F64(meal.age) + blend) / F64(wake.meal_ticks)
+    pen.save()
+    pen.set_transform(scale, 0, 0, scale, mouth.x, mouth.y)
+    paint_crumbs(pen, (figure.camera.project(meal.position).xy() - mouth) / scale, done / 0.4)
+    paint_bubbles(pen, (done - 0.3) / 0.7)
+
+    back = figure.project(vec3(shape.half_length - 1.5 * done, 0.0, 0.2))
+    pen.set_transform(scale, 0, 0, scale, back.x, back.y)
+    pen.global_composite_operation = :lighter
+    pen.global_alpha = (pi * done).sin()
+    paint_glow(pen, 0.5)
+    pen.restore()
+  }
+}
+
+// They go one after another, from where the morsel lay to the mouth, as `done` goes from 0 to 1.
+fn paint_crumbs(pen: CanvasRenderingContext2D, from: Point, done: F64) {
+  for i in 0..8 {
+    left = min(2.0 - 2.0 * done - F64(i) / 8.0, 1.0)
+    if left <= 0.0 { continue }
+    angle = tau * F64(i) / 8.0 + 4.0 * (1.0 - left)
+    at = (from + vec2(angle.cos(), angle.sin()) * (0.115 + 0.2 * (pi * left).sin())) * left
+    paint_grape(pen, at.x, at.y, 0.02 + 0.04 * left)
+  }
+}
+
+fn paint_bubbles(pen: CanvasRenderingContext2D, done: F64) {
+  pen.stroke_style = "#f0fffa"
+  pen.fill_style = "#d6fff040"
+  pen.line_width = 0.011
+  for i in 0..5 {
+    risen = 1.6 * done - 0.15 * F64(i)
+    if not (0.0 < risen < 1.0) { continue }
+    pen.global_alpha = 1.0 - risen * risen * risen
+    pen.begin_path()
+    sway = 0.2 * risen * (5.0 * risen + 2.4 * F64(i)).sin()
+    pen.arc(sway, -0.8 * risen, (0.05 + 0.02 * F64(i % 3)) * risen.sqrt(), 0, tau)
+    pen.fill()
+    pen.stroke()
   }
 }
 

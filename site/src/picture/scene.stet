@@ -33,5 +33,6 @@ pub fn Painter.paint(self, tank: Tank, clearing: Clearing, marker: Spot?) {
   lights.paint_nerves(@pen, @halo, figure, tank.slug.nerves)
   lights.paint_flashes(@pen, figure, tank.wake.flashes, tank.blend)
   morsels.paint(@pen, camera, tank.food.morsels, F64(tank.ticks) + tank.blend)
+  morsels.paint_meals(@pen, figure, tank.wake.meals, tank.blend)
   if marker is some(spot) { lights.paint_marker(@pen, figure, spot) }
 }
