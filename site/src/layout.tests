@@ -29,8 +29,8 @@ fn open_window(width: Int, height: Int, pixel_ratio: F64 = 1.0) -> BrowserTab {
 data Room { outline: List<Vector>, shortest: F64 }
 
 // The ways to swim level that take the most room or the least. A stroke by the tail drives it
-// backward, with its longer end leading the focus.
-type Swim = undisturbed | twirling | stroked
+// backward, with its longer end leading the focus, and a hunt drives it every way.
+type Swim = undisturbed | twirling | stroked | hunting
 
 fn room_to_swim() -> Room {
   clearing = Clearing { corner: vec2(0.0, 0.0), size: vec2(1000.0, 1000.0) }
@@ -40,6 +40,11 @@ fn room_to_swim() -> Room {
     if swim == :twirling { tank.twirl() }
     if swim == :stroked { tank.hands.press(1, :feather, :spot(55)) }
     for frame in 0..90 * 60 {
+      if swim == :hunting and tank.food.morsels.is_empty() and tank.wake.meals.is_empty() {
+        place = tank.place_for_food(:spot((60 + 49 * tank.food.eaten) % 120)) else panic("no place")
+        expect tank.drop(place)
+      }
+
       tank.advance(1.0 / 60.0)
       if frame % 7 != 0 { continue }
       figure = Figure(tank, clearing)

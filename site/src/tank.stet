@@ -120,7 +120,11 @@ pub fn Tank.advance(edit self, seconds: F64) {
   }
 
   @blend = due - due.floor()
-  @focus = @pose().position.mix(@focus, (-4.0 * seconds).exp())
+
+  // A hunt can lunge any way, so the view follows closely enough to keep the hem in the clearing.
+  is_hunting = @food.smelled_by(@slug) is not none or not @wake.meals.is_empty()
+  keenness = if is_hunting { 10.0 } else { 4.0 }
+  @focus = @pose().position.mix(@focus, (-keenness * seconds).exp())
 }
 
 fn Tank.tick(edit self) {
