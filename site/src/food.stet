@@ -44,18 +44,11 @@ pub fn Food.drop(edit self, morsel: Morsel) -> Bool {
 // Has the animal eat what it can, and lets old morsels dissolve. It returns the ones that were
 // eaten.
 pub fn Food.tick(edit self, animal: Slug, now: Int) -> List<Morsel> {
-  claim is_left_of(old self, animal, now, self)
+  claim is_left_of(old self, animal, now, self) and has_only_dwindled(old self, self)
   claim identical(result, (old @morsels).filter(morsel => is_swallowed(morsel, animal)))
 
-  var meal = List<Morsel>(), left = List<Morsel>()
-  for morsel in @morsels {
-    if morsel.is_eaten_by(animal) {
-      meal.push(morsel)
-    } else if now - morsel.dropped_at < lasting_ticks {
-      left.push(morsel)
-    }
-  }
-
+  meal = @morsels.filter(it => it.is_eaten_by(animal))
+  left = @morsels.filter(it => not it.is_eaten_by(animal) and now - it.dropped_at < lasting_ticks)
   @eaten += meal.size
   @dissolved += @morsels.size - meal.size - left.size
   @morsels = left
@@ -143,7 +136,10 @@ spec fn is_nearest(morsels: [Morsel], at: Size, animal: Slug) -> Bool {
   }
 }
 
-spec fn is_off_its_food(animal: Slug) -> Bool { animal.is_startled() or animal.is_dizzy() }
+spec fn is_off_its_food(animal: Slug) -> Bool {
+  animal.startled_ticks > 0
+    or (animal.pacemaker.circling_ticks > 9 and animal.nerves.surplus() != 0)
+}
 
 spec fn from_mouth(morsel: Morsel, animal: Slug) -> F64 {
   pose = animal.body.pose

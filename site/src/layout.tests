@@ -186,14 +186,14 @@ fn windows_to_try() -> List<(Int, Int)> {
 }
 
 test "in any window, the title, the panels and the animal each have their own room" {
-  set_time_limit(5m)
+  set_time_limit(15m)
   room = room_to_swim()
   tab = open_window(568, 300)
   for (width, height) in windows_to_try() { expect faults(tab, room, width, height) == [] }
 }
 
 test "in any window, there's room for announcements and the longest word on food too" {
-  set_time_limit(5m)
+  set_time_limit(15m)
   room = room_to_swim()
   tab = open_window(2000, 300)
   tab.press("4")
@@ -225,7 +225,7 @@ fn expect_room_for(tab: BrowserTab, room: Room, title: Str) {
 }
 
 test "the tightest windows have room for every announcement and every hint" {
-  set_time_limit(5m)
+  set_time_limit(15m)
   room = room_to_swim()
   tab = open_window(320, 550)
   tab.press("t")

@@ -147,6 +147,7 @@ fn Tank.tick(edit self) {
   }
 
   claim food.is_left_of(old @food, @slug, @ticks, @food)
+  claim food.has_only_dwindled(old @food, @food)
 
   var reaching = @hands
   by_hand = reaching.tick(aim => @spot_under(aim))

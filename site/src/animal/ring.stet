@@ -2,6 +2,8 @@
 // head, as seen from above.
 import ./cell { Cell }
 
+part proofs/ring
+
 pub const size = 120
 
 pub type Spot = Int where 0 <= it < size
@@ -32,7 +34,13 @@ pub fn distance(a: Spot, b: Spot) -> Int {
 pub type Ring { pub readonly cells: List<Cell> }
   claim @cells.size == size
 
-pub fn Ring.new() -> Ring { Ring { cells: List.filled(size, Cell.ready) } }
+pub fn Ring.new() -> Ring {
+  claim result.is_settled() and result.surplus() == 0
+
+  quiet = Ring { cells: List.filled(size, Cell.ready) }
+  proof a_quiet_ring_has_no_surplus(quiet, size)
+  quiet
+}
 
 pub fn Ring.is_firing(self, spot: Spot) -> Bool { @cells[spot] == :firing }
 pub fn Ring.is_ready(self, spot: Spot) -> Bool { @cells[spot] == :ready }
@@ -78,7 +86,12 @@ pub fn Ring.tick(edit self) {
     }
   }
 
+  // Unless a pulse can die against a resting cell, pulses only cancel in pairs.
+  claim if (old self).is_settled() { @is_settled() and @surplus() == (old self).surplus() }
+
+  spec before = self
   @cells = List.filled_by(size, spot => @cells[spot].next(@has_firing_neighbor(spot)))
+  proof pulses_cancel_in_pairs(before, self)
 }
 
 // Fires the cells within `reach` of `center`, apart from those that are resting.
@@ -88,9 +101,17 @@ pub fn Ring.excite(edit self, center: Spot, reach: Int = 0) {
       == if before == :ready and distance(spot, center) <= reach { :firing } else { before }
   }
 
+  // One cell that's between two ready ones sends a pulse each way, which leaves none over.
+  claim if reach == 0 and (old self).is_clear_round(center) {
+    @surplus() == (old self).surplus() and (@is_settled() or not (old self).is_settled())
+  }
+
+  spec earlier = self
   @cells = List.filled_by(size, spot => {
     if @is_ready(spot) and distance(spot, center) <= reach { Cell.firing } else { @cells[spot] }
   })
+
+  proof pulses_leave_in_pairs(earlier, self, center)
 }
 
 pub data Pulses { clockwise: Int = 0, counterclockwise: Int = 0 }
@@ -107,8 +128,15 @@ pub fn Ring.pulses_from(self, spot: Spot) -> Pulses {
 }
 
 pub fn Ring.pulses(self) -> Pulses {
+  claim result.clockwise - result.counterclockwise == @surplus()
+  claim 0 <= result.clockwise <= size and 0 <= result.counterclockwise <= size
+
   var total = Pulses {}
-  for spot in @firing_spots() {
+  for spot in 0..size {
+    invariant total.clockwise - total.counterclockwise == @surplus_below(spot)
+    invariant 0 <= total.clockwise <= spot and 0 <= total.counterclockwise <= spot
+
+    if not @is_firing(spot) { continue }
     leaving = @pulses_from(spot)
     total.clockwise += leaving.clockwise
     total.counterclockwise += leaving.counterclockwise

@@ -38,6 +38,7 @@ pub type Slug {
 pub fn Slug.new(heading: F64 = 0.0) -> Slug {
   // It starts with no speed, no pulses and no history.
   claim result.body.is_at_rest() and result.skirt.is_still()
+  claim result.is_at_peace() and result.has_appetite()
   claim every spot in 0..ring.size {
     result.nerves.is_ready(spot) and result.skin.trust[spot] == 0
   }
@@ -57,6 +58,8 @@ pub fn Slug.is_startled(self) -> Bool { @startled_ticks > 0 }
 
 // A pulse that's about to die against a resting cell is gone within one rest, and doesn't count.
 pub fn Slug.is_dizzy(self) -> Bool {
+  claim result == (@pacemaker.circling_ticks > cell.rest_ticks and @nerves.surplus() != 0)
+
   @pacemaker.circling_ticks > cell.rest_ticks and @nerves.pulses().surplus() != 0
 }
 
@@ -89,6 +92,9 @@ pub fn Slug.tick(edit self, touches: [Touch], smell: Spot? = none) -> List<React
       and @has_appetite()
       and (old @nerves).cells[spot] is (:ready | :resting(1))
   }
+
+  // Until it's touched, no pulse is left over to circle, whatever it smells.
+  claim if touches.is_empty() and (old self).is_at_peace() { @is_at_peace() }
 
   // The head keeps its time, and goes by the ring as it is once the pulses have moved on.
   claim pacemaker.keeps_time(old @pacemaker, @pacemaker, has_beaten())
@@ -157,10 +163,17 @@ pub fn Slug.tick(edit self, touches: [Touch], smell: Spot? = none) -> List<React
   @skin.tick()
   if @pacemaker.tick(@nerves) { @nerves.excite(ring.head) }
 
+  spec untouched = @nerves
   var reactions = List<Reaction>()
   for done, touch in touches {
     // The prover can find this by itself, but only by a long search.
     invariant every felt in touches[..done] { not @nerves.is_ready(felt.spot) }
+    invariant every spot, before in untouched.cells {
+      is_reached = any reaction in reactions { reaches(reaction, spot) }
+      @nerves.cells[spot] == if before == :ready and is_reached { :firing } else { before }
+    }
+
+    invariant if done == 0 and (old self).is_at_peace() { @is_at_peace() }
     invariant every spot in 0..ring.size {
       @skin.trust[spot] == trust_after(old @skin, spot, touches[..done])
     }
@@ -191,11 +204,32 @@ fn Slug.feel(edit self, touch: Touch) -> Reaction {
 // A smell waits for quiet on both sides. Then its pulses go both ways, and so they cancel. They
 // come at most every 12 ticks, which outpaces the head and leaves room between them for a twirl.
 fn Slug.sniff(edit self, smell: Spot?) {
+  claim every spot, before in (old @nerves).cells {
+    if @fired_by_smell == spot {
+      before == :ready and @nerves.cells[spot] == :firing
+    } else {
+      @nerves.cells[spot] == before
+    }
+  }
+
+  claim @nerves.surplus() == (old @nerves).surplus()
+
+  // It touches nothing but the nerves, and does fire its cell whenever it may.
+  claim identical(self, Slug { ..old self, nerves: @nerves, fired_by_smell: @fired_by_smell })
+  claim if smell is some(spot) and (old self).has_appetite() and (old @nerves).is_quiet_at(spot) {
+    @fired_by_smell == spot
+  }
+
   @fired_by_smell = none
   spot = smell else return
   if not @has_appetite() or not @nerves.is_quiet_at(spot) { return }
   @nerves.excite(spot)
   @fired_by_smell = spot
+}
+
+// Nothing is circling, and all the pulses that it has will cancel.
+spec fn Slug.is_at_peace(self) -> Bool {
+  @nerves.is_settled() and @nerves.surplus() == 0 and @pacemaker.circling_ticks == 0
 }
 
 // A spot's trust partway through a tick, once it has felt these touches.
