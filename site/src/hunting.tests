@@ -127,14 +127,13 @@ test "at any moment of a hunt it can be twirled, and food doesn't calm it, but C
   swim(edit tank, pause % 128)
   tank.twirl()
   swim(edit tank, 120)
-  surplus = tank.circling()?.surplus else 0
-  expect surplus > 0
+  expect tank.circling()?.surplus == 1
 
   drop_at(edit tank, 0.0, 0)
   swim(edit tank, 90)
-  expect tank.circling()?.surplus == surplus and tank.food.eaten == 0
+  expect tank.circling()?.surplus == 1 and tank.food.eaten == 0
   tank.calm()
-  for _ in 0..600 {
+  for _ in 0..180 {
     if tank.circling() is not none { swim(edit tank, 1) }
   }
 

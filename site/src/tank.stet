@@ -183,5 +183,9 @@ fn Tank.twirling_touches(edit self) -> List<Touch> {
 
   // Until the head has finished calming, it would stop the new pulses too.
   if not @wants_twirl or @slug.pacemaker.is_calming { return [] }
-  @slug.nerves.clockwise_openings().map(spot => Touch { spot, strength: Tool.feather.lightest })
+
+  // A smell's pulses are so close together that several left circling would tip it on its side.
+  var openings = @slug.nerves.clockwise_openings()
+  if @food.smelled_by(@slug) is not none { openings.truncate(1) }
+  openings.map(spot => Touch { spot, strength: Tool.feather.lightest })
 }
