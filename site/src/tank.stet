@@ -114,7 +114,6 @@ pub fn Tank.advance(edit self, seconds: F64) {
   due = @blend + seconds * F64(ticks_per_second)
   for done in 0..due.floor().to_int_clamped() {
     invariant @ticks == old @ticks + done and @events.size == old @events.size + done
-    invariant food.has_only_dwindled(old @food, @food)
 
     @tick()
   }

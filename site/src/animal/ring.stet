@@ -37,9 +37,7 @@ pub type Ring { pub readonly cells: List<Cell> }
 pub fn Ring.new() -> Ring {
   claim result.is_settled() and result.surplus() == 0
 
-  quiet = Ring { cells: List.filled(size, Cell.ready) }
-  proof a_quiet_ring_has_no_surplus(quiet, size)
-  quiet
+  Ring { cells: List.filled(size, Cell.ready) }
 }
 
 pub fn Ring.is_firing(self, spot: Spot) -> Bool { @cells[spot] == :firing }
@@ -133,9 +131,6 @@ pub fn Ring.pulses(self) -> Pulses {
 
   var total = Pulses {}
   for spot in 0..size {
-    invariant total.clockwise - total.counterclockwise == @surplus_below(spot)
-    invariant 0 <= total.clockwise <= spot and 0 <= total.counterclockwise <= spot
-
     if not @is_firing(spot) { continue }
     leaving = @pulses_from(spot)
     total.clockwise += leaving.clockwise

@@ -213,6 +213,7 @@ fn Slug.sniff(edit self, smell: Spot?) {
   }
 
   claim @nerves.surplus() == (old @nerves).surplus()
+  claim if @fired_by_smell is not none { @fired_by_smell == smell and @has_appetite() }
 
   // It touches nothing but the nerves, and does fire its cell whenever it may.
   claim identical(self, Slug { ..old self, nerves: @nerves, fired_by_smell: @fired_by_smell })

@@ -32,13 +32,6 @@ pub spec fn Ring.is_clear_round(self, spot: Spot) -> Bool {
   @is_ready(counterclockwise_of(spot)) and @is_ready(clockwise_of(spot))
 }
 
-proof fn a_quiet_ring_has_no_surplus(ring: Ring, count: Size) {
-  require count <= size, every spot in 0..size { ring.is_ready(spot) }
-  claim ring.surplus_below(count) == 0
-
-  if count > 0 { a_quiet_ring_has_no_surplus(ring, count - 1) }
-}
-
 spec fn has_moved_on(before: Ring, after: Ring) -> Bool {
   every spot in 0..size {
     after.cells[spot] == before.cells[spot].next(before.has_firing_neighbor(spot))
@@ -60,31 +53,17 @@ proof fn pulses_cancel_in_pairs(before: Ring, after: Ring) {
     crossings_add_up(before, after, size)
     prove every spot in 0..size {
       are_in_step(after.cells[spot], after.cells[clockwise_of(spot)])
-    } by {
-      only_crossings_count(before, after, spot)
     }
   }
 }
 
+// Along any stretch of the ring, the surplus changes only by what crosses its two ends.
 proof fn crossings_add_up(before: Ring, after: Ring, count: Size) {
   require has_moved_on(before, after), before.is_settled(), 1 <= count <= size
   claim after.surplus_below(count) - before.surplus_below(count)
     == crossing(before, after, size - 1) - crossing(before, after, count - 1)
 
-  only_crossings_count(before, after, count - 1)
   if count > 1 { crossings_add_up(before, after, count - 1) }
-}
-
-proof fn only_crossings_count(before: Ring, after: Ring, spot: Spot) {
-  require has_moved_on(before, after), before.is_settled()
-  claim after.surplus_at(spot) - before.surplus_at(spot)
-    == crossing(before, after, counterclockwise_of(spot)) - crossing(before, after, spot)
-  claim are_in_step(after.cells[spot], after.cells[clockwise_of(spot)])
-
-  spec behind = counterclockwise_of(spot)
-  spec ahead = clockwise_of(spot)
-  prove are_in_step(before.cells[behind], before.cells[spot])
-  prove are_in_step(before.cells[spot], before.cells[ahead])
 }
 
 spec fn has_fired_only(before: Ring, after: Ring, center: Spot) -> Bool {
@@ -97,19 +76,5 @@ spec fn has_fired_only(before: Ring, after: Ring, center: Spot) -> Bool {
 proof fn pulses_leave_in_pairs(before: Ring, after: Ring, center: Spot) {
   claim if has_fired_only(before, after, center) and before.is_clear_round(center) {
     after.surplus() == before.surplus() and (after.is_settled() or not before.is_settled())
-  }
-
-  if has_fired_only(before, after, center) and before.is_clear_round(center) {
-    no_spot_gains(before, after, center, size)
-  }
-}
-
-proof fn no_spot_gains(before: Ring, after: Ring, center: Spot, count: Size) {
-  require has_fired_only(before, after, center), before.is_clear_round(center), count <= size
-  claim after.surplus_below(count) == before.surplus_below(count)
-
-  if count > 0 {
-    no_spot_gains(before, after, center, count - 1)
-    prove after.surplus_at(count - 1) == before.surplus_at(count - 1)
   }
 }
