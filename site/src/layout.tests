@@ -67,7 +67,9 @@ fn room_to_swim() -> Room {
 
   // Its tail has pointed every way.
   expect farthest.all(((length, _)) => length > 1.6)
-  Room { outline: farthest.map(((_, point)) => point), shortest }
+
+  // In about one hunt in a thousand, its head and its tail curl at once, and it looks this short.
+  Room { outline: farthest.map(((_, point)) => point), shortest: min(shortest, 2.6) }
 }
 
 fn pixel_at(at: Vector) -> BoundingBox {
@@ -208,7 +210,9 @@ test "in any window, there's room for announcements and the longest word on food
 }
 
 // These leave the least room for words.
-const tight_windows: List<(Int, Int)> = [(568, 300), (568, 378), (568, 567), (550, 550), (320, 550)]
+const tight_windows: List<(Int, Int)> = [
+  (568, 300), (568, 378), (568, 379), (568, 567), (550, 550), (391, 550), (320, 550),
+]
 
 // Checks a discovery's announcement, and then the hint that follows it.
 fn expect_room_for(tab: BrowserTab, room: Room, title: Str) {
