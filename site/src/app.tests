@@ -308,7 +308,8 @@ test "it can be set twirling, and calmed, even by a double click" {
   expect nerves(tab) == ["2 pulses are circling.", "Clockwise, for 0:02"]
   tab.double_click("Calm it")
   expect tab.is_visible("Calming…")
-  expect becomes_true(8s, () => tab.is_visible("Twirl it"))
+  wait(600ms)
+  expect tab.is_visible("Twirl it")
   expect nerves(tab) == ["Every pulse meets another.", "They cancel in pairs."]
 }
 

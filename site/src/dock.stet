@@ -21,7 +21,7 @@ pub view Dock() {
     </div>
     <div class="glass">
       <button class="twirl" on.click={aquarium.twirl_or_calm()}>
-        if aquarium.is_circling {
+        if aquarium.is_calming or aquarium.is_circling {
           <Icon name={icons.wind}/>
           if aquarium.is_calming { "Calming…" } else { "Calm it" }
         } else {

@@ -133,10 +133,6 @@ test "at any moment of a hunt it can be twirled, and food doesn't calm it, but C
   swim(edit tank, 90)
   expect tank.circling()?.surplus == 1 and tank.food.eaten == 0
   tank.calm()
-  for _ in 0..180 {
-    if tank.circling() is not none { swim(edit tank, 1) }
-  }
-
   expect eats_within(edit tank, 40)
 }
 

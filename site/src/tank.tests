@@ -26,10 +26,7 @@ test "it can be set twirling at any moment of its beat, and again just after it'
     tank.advance(6.0)
     expect (tank.circling()?.surplus else 0) > 0
     tank.calm()
-    for _ in 0..300 {
-      if tank.circling() is not none { tank.tick() }
-    }
-
+    tank.tick()
     expect tank.circling() is none
   }
 }

@@ -1,5 +1,6 @@
 // The cell at the head fires on a steady beat. Each beat sends a pulse down both sides, and the two
 // cancel at the tail.
+import ./cell
 import ./ring { Pulses, Ring, head }
 
 pub const ticks_per_second = 30
@@ -18,8 +19,12 @@ pub type Pacemaker {
 
 pub fn Pacemaker.new() -> Pacemaker { Pacemaker {} }
 
-// Has the head stop the circling pulses, without waiting for its patience to run out.
-pub fn Pacemaker.calm(edit self) {
+// A head that starts afresh as the ring is hushed. It beats on the first tick that's sure to find
+// every cell rested, since a resting one could block half of the beat.
+pub const afresh = Pacemaker { until_beat: cell.rest_ticks + 1 }
+
+// Has the head stop the circling pulses, by sending one to meet each.
+fn Pacemaker.calm(edit self) {
   claim self == Pacemaker { ..old self, is_calming: true }
 
   @is_calming = true
@@ -57,7 +62,7 @@ pub fn Pacemaker.tick(edit self, nerves: Ring) -> Bool {
 }
 
 // What the head may do in one tick. While pulses circle it holds its beat, and only fires to calm
-// them, which it begins when it's asked to or when its patience runs out.
+// them, which it begins when its patience runs out.
 pub spec fn keeps_time(before: Pacemaker, after: Pacemaker, fires: Bool) -> Bool {
   if after.circling_ticks > 0 {
     after.circling_ticks == before.circling_ticks + 1

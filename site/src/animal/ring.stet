@@ -60,6 +60,9 @@ pub fn Ring.is_quiet_at(self, spot: Spot) -> Bool {
     and @is_ready(clockwise_of(after))
 }
 
+// Whether no cell is resting, so that there's nothing to block a pulse.
+pub fn Ring.is_rested(self) -> Bool { @cells.all(state => state is not :resting(_)) }
+
 pub fn Ring.firing_spots(self) -> List<Spot> { all_spots.filter(spot => @is_firing(spot)) }
 
 // Moves every pulse on by one cell.
@@ -90,6 +93,13 @@ pub fn Ring.tick(edit self) {
   spec before = self
   @cells = List.filled_by(size, spot => @cells[spot].next(@has_firing_neighbor(spot)))
   proof pulses_cancel_in_pairs(before, self)
+}
+
+// A tick in which no cell passes its pulse on, so that they all stop. Rests run on as usual.
+pub fn Ring.hush(edit self) {
+  claim every spot, before in old @cells { @cells[spot] == before.next(false) }
+
+  @cells = List.filled_by(size, spot => @cells[spot].next(false))
 }
 
 // Fires the cells within `reach` of `center`, apart from those that are resting.

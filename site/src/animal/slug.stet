@@ -14,6 +14,11 @@ const startled_reach = 2
 // A flinch puts it off its food for this long.
 pub const startle_ticks = 5 * pacemaker.ticks_per_second
 
+// Calming takes this long. Its first tick stops every pulse, and it starts afresh with
+// `fresh_start` ticks to go, once the cells have rested.
+const calm_ticks = pacemaker.ticks_per_second / 2
+const fresh_start = calm_ticks - (cell.rest_ticks + 1)
+
 // What came of a touch. `tolerance` is the most that its spot would have taken calmly.
 pub data Reaction { touch: Touch, tolerance: Int, flinched: Bool }
 
@@ -25,14 +30,14 @@ pub type Slug {
   pub readonly body: Body,
   // How much longer it's put off its food by its latest flinch.
   pub readonly startled_ticks: Int = 0,
+  // How much longer its latest calming has to go.
+  calming_ticks: Int = 0,
   // The cell that a smell fired on the latest tick.
   pub readonly fired_by_smell: Spot? = none,
 }
   // Between ticks, all that anyone can do to it is to start it calming.
   claim every pub method except [tick] {
-    identical(self, Slug { ..old self, pacemaker: @pacemaker })
-      and @pacemaker.until_beat == (old @pacemaker).until_beat
-      and @pacemaker.circling_ticks == (old @pacemaker).circling_ticks
+    identical(self, Slug { ..old self, calming_ticks: @calming_ticks })
   }
 
 pub fn Slug.new(heading: F64 = 0.0) -> Slug {
@@ -46,11 +51,14 @@ pub fn Slug.new(heading: F64 = 0.0) -> Slug {
   Slug { nerves: Ring(), pacemaker: Pacemaker(), skin: Skin(), skirt: Skirt(), body: Body(heading) }
 }
 
+// Has the next tick stop every pulse.
 pub fn Slug.calm(edit self) {
-  claim @pacemaker.is_calming
+  claim @calming_ticks == 15
 
-  @pacemaker.calm()
+  @calming_ticks = calm_ticks
 }
+
+pub fn Slug.is_calming(self) -> Bool { @calming_ticks > 0 }
 
 pub fn Slug.mouth(self) -> Vector { @body.pose.locate(shape.mouth) }
 
@@ -68,15 +76,17 @@ pub fn Slug.has_appetite(self) -> Bool { not @is_startled() and not @is_dizzy() 
 // Lives through one tick, in which it's given these touches. `smell` is the cell that a smell
 // reaches, if there is one.
 pub fn Slug.tick(edit self, touches: [Touch], smell: Spot? = none) -> List<Reaction> {
-  // No neighbor, beat, touch or smell can cut a cell's rest short.
+  spec is_hushed = old @calming_ticks == 15
+
+  // No neighbor, beat, touch, smell or calming can cut a cell's rest short.
   claim every spot in 0..ring.size {
     cell.keeps_rest((old @nerves).cells[spot], @nerves.cells[spot])
   }
 
   // A cell fires exactly when a neighbor passes it a pulse, or when it has rested and the head's
-  // beat, a touch or a smell reaches it.
+  // beat, a touch or a smell reaches it. On the first tick of calming, no pulse is passed on.
   claim every spot, before in (old @nerves).cells {
-    is_passed = before == :ready and (old @nerves).has_firing_neighbor(spot)
+    is_passed = before == :ready and (old @nerves).has_firing_neighbor(spot) and not is_hushed
     has_rested = before == :ready or before == :resting(1)
     is_reached = (has_beaten() and spot == ring.head)
       or @fired_by_smell == spot
@@ -97,10 +107,11 @@ pub fn Slug.tick(edit self, touches: [Touch], smell: Spot? = none) -> List<React
   claim if touches.is_empty() and (old self).is_at_peace() { @is_at_peace() }
 
   // The head keeps its time, and goes by the ring as it is once the pulses have moved on.
-  claim pacemaker.keeps_time(old @pacemaker, @pacemaker, has_beaten())
+  spec head_before = if is_hushed { pacemaker.afresh } else { old @pacemaker }
+  claim pacemaker.keeps_time(head_before, @pacemaker, has_beaten())
   claim before Pacemaker.tick(_, nerves) {
     every spot, before in (old @nerves).cells {
-      nerves.cells[spot] == before.next((old @nerves).has_firing_neighbor(spot))
+      nerves.cells[spot] == before.next((old @nerves).has_firing_neighbor(spot) and not is_hushed)
     }
   }
 
@@ -159,7 +170,14 @@ pub fn Slug.tick(edit self, touches: [Touch], smell: Spot? = none) -> List<React
   claim @startled_ticks
     == if result.any(reaction => reaction.flinched) { 150 } else { max(old @startled_ticks - 1, 0) }
 
-  @nerves.tick()
+  if @calming_ticks == calm_ticks {
+    @nerves.hush()
+    @pacemaker = pacemaker.afresh
+  } else {
+    @nerves.tick()
+  }
+
+  @calming_ticks = max(@calming_ticks - 1, 0)
   @skin.tick()
   if @pacemaker.tick(@nerves) { @nerves.excite(ring.head) }
 
@@ -206,7 +224,8 @@ fn Slug.feel(edit self, touch: Touch) -> Reaction {
 fn Slug.sniff(edit self, smell: Spot?) {
   claim every spot, before in (old @nerves).cells {
     if @fired_by_smell == spot {
-      before == :ready and @nerves.cells[spot] == :firing
+      (before == :ready or (before == :firing and @calming_ticks == fresh_start))
+        and @nerves.cells[spot] == :firing
     } else {
       @nerves.cells[spot] == before
     }
@@ -217,15 +236,22 @@ fn Slug.sniff(edit self, smell: Spot?) {
 
   // It touches nothing but the nerves, and does fire its cell whenever it may.
   claim identical(self, Slug { ..old self, nerves: @nerves, fired_by_smell: @fired_by_smell })
-  claim if smell is some(spot) and (old self).has_appetite() and (old @nerves).is_quiet_at(spot) {
+  claim if smell is some(spot) and (old self).has_appetite() and (old self).has_room_at(spot) {
     @fired_by_smell == spot
   }
 
   @fired_by_smell = none
   spot = smell else return
-  if not @has_appetite() or not @nerves.is_quiet_at(spot) { return }
+  if not @has_appetite() or not @has_room_at(spot) { return }
   @nerves.excite(spot)
   @fired_by_smell = spot
+}
+
+// After calming, a smell waits for the fresh start, as the head does. Then it can fire along with
+// the beat, which would otherwise hold up a hunt for food that's dead ahead.
+fn Slug.has_room_at(self, spot: Spot) -> Bool {
+  if @calming_ticks > fresh_start { return false }
+  @nerves.is_quiet_at(spot) or (@calming_ticks == fresh_start and @nerves.is_rested())
 }
 
 // Nothing is circling, and all the pulses that it has will cancel.

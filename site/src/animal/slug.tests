@@ -170,15 +170,14 @@ fn tap(edit slug: Slug, taps: [(Int, Spot, Strength)]) {
   }
 }
 
-test "the beat that ends calming doesn't set a pulse circling again" {
+test "the beat that ends the head's own calming doesn't set a pulse circling again" {
   var slug = Slug()
   swim(edit slug, 90)
   tap(edit slug, [(24, 63, 90), (24, 63, 5), (25, 62, 90), (11, 63, 90)])
   tap(edit slug, [(11, 64, 5), (11, 62, 90), (11, 65, 5)])
   swim(edit slug, 11)
   expect slug.pacemaker.circling_ticks > cell.rest_ticks
-  slug.calm()
-  swim(edit slug, 900)
+  swim(edit slug, pacemaker.patience_ticks + 900)
   expect slug.nerves.pulses().surplus() == 0
 }
 
@@ -207,7 +206,7 @@ test "it's dizzy once a pulse has circled for longer than a rest, until it's cal
   swim(edit slug, 1)
   expect slug.is_dizzy() and not slug.has_appetite()
   slug.calm()
-  swim(edit slug, 150)
+  swim(edit slug, 1)
   expect slug.has_appetite()
 }
 
@@ -238,7 +237,8 @@ test "a smell fires nothing for five seconds after a flinch, or while pulses cir
   var dizzy = Slug()
   tap(edit dizzy, [(31, 20, 5)])
   swim(edit dizzy, 9)
-  dizzy.calm()
+
+  // This goes on until the head has lost patience and stopped the pulse.
   var twin = copy dizzy
   loop {
     _ = dizzy.tick([], smell: 60)
@@ -260,4 +260,78 @@ test "wherever smells come from, they leave nothing circling and earn no trust" 
   }
 
   expect slug.skin == Skin() and not slug.is_startled()
+}
+
+// A slug with one pulse circling, which has got this many cells farther.
+fn dizzy_slug(ticks: Int) -> Slug {
+  var slug = Slug()
+  tap(edit slug, [(31, 20, 5)])
+  swim(edit slug, 10 + ticks)
+  expect slug.is_dizzy()
+  slug
+}
+
+// Calms it, and follows it until its second beat has crossed the ring.
+fn expect_fresh_start(take slug: Slug) {
+  slug.calm()
+  for tick in 1..=100 {
+    expect slug.is_calming() == (tick <= 15)
+    swim(edit slug, 1)
+    beats = [10, 34, 58, 82].filter(beat => beat <= tick)
+    fired = ring.all_spots.filter(spot => beats.has(tick - ring.distance(spot, ring.head)))
+    expect slug.nerves.firing_spots() == fired and not slug.is_dizzy()
+  }
+}
+
+test "calming stops every pulse on the next tick, and the head beats on the tenth, then as usual" (
+  steps: List<(Touch, u8)>,
+) {
+  set_time_limit(2m)
+  var slug = dizzy_slug(0)
+  for (touch, ticks) in steps {
+    _ = slug.tick([touch])
+    swim(edit slug, ticks % 16)
+  }
+
+  expect_fresh_start(slug)
+}
+
+test "calming takes over from a head that has lost patience" {
+  var slug = dizzy_slug(0)
+  while not slug.pacemaker.is_calming { swim(edit slug, 1) }
+  expect slug.is_dizzy() and not slug.is_calming()
+  expect_fresh_start(slug)
+
+  // A pulse that's set circling straight afterward gets its own three minutes.
+  slug.calm()
+  tap(edit slug, [(21, 1, 5)])
+  swim(edit slug, 600)
+  expect slug.is_dizzy() and slug.pacemaker.circling_ticks == 600
+}
+
+test "after calming, a smell at any cell fires with the head's first beat, and nothing circles" {
+  set_time_limit(2m)
+  dizzy = dizzy_slug(each(0, 10, 75))
+  for spot in ring.all_spots {
+    var slug = copy dizzy
+    slug.calm()
+    expect sniff_for(edit slug, spot, 10) == [9] and slug.nerves.is_firing(ring.head)
+    for _ in 0..90 {
+      _ = slug.tick([], smell: spot)
+      expect slug.nerves.pulses().surplus() == 0
+    }
+  }
+}
+
+test "calming changes nothing that it feels, and a touch still fires a rested cell" (
+  steps: List<(List<Touch>, Bool)>,
+) {
+  var slug = dizzy_slug(0), twin = dizzy_slug(0)
+  for (touches, is_calmed) in steps {
+    if is_calmed { slug.calm() }
+    rested = touches.filter(it => slug.nerves.cells[it.spot] is (:ready | :resting(1)))
+    expect slug.tick(touches) == twin.tick(touches)
+    expect slug.skin == twin.skin and slug.startled_ticks == twin.startled_ticks
+    expect rested.all(touch => slug.nerves.is_firing(touch.spot))
+  }
 }
