@@ -3,8 +3,8 @@ import test_tabs { BrowserTab, TestColor, becomes_true, css, open_blank_tab, wai
 import vectors { vec2 }
 import ./animal/shape { Vector }
 import ./helpers {
-  clearing_of, click_at, dial, dial_color, dial_point, nerves, open_aquarium, reaction, sea,
-  untouched,
+  appetite, clearing_of, click_at, dial, dial_color, dial_point, nerves, open_aquarium, press_at,
+  reaction, sea, tally, untouched,
 }
 import ./picture/figure { Figure }
 import ./tank { Tank }
@@ -12,15 +12,6 @@ import ./tank { Tank }
 with test_tabs
 
 const lime = TestColor { r: 182, g: 255, b: 77, a: 255 }
-
-fn appetite(tab: BrowserTab) -> Text { tab.texts(css("#appetite")).join("") }
-
-fn tally(tab: BrowserTab) -> Text {
-  tab.click(css("footer button", showing: "Notes"))
-  said = tab.texts(css("#tally")).join("")
-  tab.click("Close")
-  said
-}
 
 fn is_green(color: TestColor) -> Bool { color.g > 200 and color.g > color.r and color.b < 170 }
 
@@ -40,12 +31,6 @@ fn hold_still(tab: BrowserTab) {
   expect tab.attribute("Pause", "aria-pressed") == "false"
   tab.press("p")
   wait(250ms)
-}
-
-fn press_at(tab: BrowserTab, target: Str, x: F64, y: F64) {
-  tab.point_at(target, x, y)
-  tab.pointer_down()
-  tab.pointer_up()
 }
 
 fn color_over(tab: BrowserTab, twin: Tank, place: Vector) -> TestColor {

@@ -23,6 +23,15 @@ pub fn reaction(tab: BrowserTab) -> List<Text> { tab.texts(css("#reaction h2, #r
 
 pub fn nerves(tab: BrowserTab) -> List<Text> { tab.texts(css("#nerves p")) }
 
+pub fn appetite(tab: BrowserTab) -> Text { tab.texts(css("#appetite")).join("") }
+
+pub fn tally(tab: BrowserTab) -> Text {
+  tab.click(css("footer button", showing: "Notes"))
+  said = tab.texts(css("#tally")).join("")
+  tab.click("Close")
+  said
+}
+
 // The pixel of the diagram that's toward a spot, at this share of its radius.
 pub fn dial_point(tab: BrowserTab, spot: Int, share: F64 = 0.78) -> (F64, F64) {
   radius = tab.bounding_box(dial).width / 2.0
@@ -35,9 +44,13 @@ pub fn dial_color(tab: BrowserTab, spot: Int, share: F64 = 0.78) -> TestColor {
   tab.color_at(dial, x, y)
 }
 
-pub fn click_at(tab: BrowserTab, target: Str, x: F64, y: F64) {
+pub fn press_at(tab: BrowserTab, target: Str, x: F64, y: F64) {
   tab.point_at(target, x, y)
   tab.pointer_down()
   tab.pointer_up()
+}
+
+pub fn click_at(tab: BrowserTab, target: Str, x: F64, y: F64) {
+  press_at(tab, target, x, y)
   wait(200ms)
 }
