@@ -74,6 +74,9 @@ pub fn Tank.twirl(edit self) { @wants_twirl = true }
 pub fn Tank.calm(edit self) {
   claim @events == old @events + [Event.calm]
 
+  // It calls off any twirl, and leaves the hands, the last touch and the discoveries alone.
+  claim identical(self, Tank { ..old self, slug: @slug, events: @events, wants_twirl: false })
+
   @wants_twirl = false
   @slug.calm()
   @events = proof_only(@events + [Event.calm])
@@ -138,6 +141,14 @@ fn Tank.tick(edit self) {
       @last_reaction?.touch == given.last()
         and any Slug.tick(_, _, _) returned felt { @last_reaction == felt.get(given.size - 1) }
     }
+  }
+
+  // Until it's asked to twirl, the only touches are the hands'.
+  claim if not old @wants_twirl {
+    not @wants_twirl
+      and any Hands.tick(_, _) returned given {
+        any Slug.tick(_, touches, _) returned _ { touches == given }
+      }
   }
 
   // A smell reaches it only from a morsel that it smells, and it eats where its mouth has got to.

@@ -22,3 +22,19 @@ fn after(take slug: Slug, event: Event) -> Slug? {
 
   slug
 }
+
+// Whatever came before, nothing circles on any tick between a calming and the next touch.
+pub proof fn calming_lasts(heading: F64, events: [Event], calmed: Size) {
+  require calmed < events.size and events[calmed] == :calm
+  require every at in calmed..events.size { is_free_of_touches(events[at]) }
+  claim if lived(heading, events) is some(slug) {
+    slug.is_at_peace()
+      and (events[events.size - 1] == :calm or (slug.nerves.surplus() == 0 and not slug.is_dizzy()))
+  }
+
+  if calmed < events.size - 1 { calming_lasts(heading, events[..events.size - 1], calmed) }
+}
+
+spec fn is_free_of_touches(event: Event) -> Bool {
+  if event is :tick(touches, _) { touches.is_empty() } else { true }
+}

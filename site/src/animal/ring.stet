@@ -109,7 +109,7 @@ pub fn Ring.excite(edit self, center: Spot, reach: Int = 0) {
       == if before == :ready and distance(spot, center) <= reach { :firing } else { before }
   }
 
-  // One cell that's between two ready ones sends a pulse each way, which leaves none over.
+  // Firing one cell leaves no pulse over, unless there's a resting cell beside it.
   claim if reach == 0 and (old self).is_clear_round(center) {
     @surplus() == (old self).surplus() and (@is_settled() or not (old self).is_settled())
   }

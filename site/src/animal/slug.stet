@@ -35,6 +35,7 @@ pub type Slug {
   // The cell that a smell fired on the latest tick.
   pub readonly fired_by_smell: Spot? = none,
 }
+  claim 0 <= @calming_ticks <= calm_ticks
   // Between ticks, all that anyone can do to it is to start it calming.
   claim every pub method except [tick] {
     identical(self, Slug { ..old self, calming_ticks: @calming_ticks })
@@ -53,7 +54,7 @@ pub fn Slug.new(heading: F64 = 0.0) -> Slug {
 
 // Has the next tick stop every pulse.
 pub fn Slug.calm(edit self) {
-  claim @calming_ticks == 15
+  claim @calming_ticks == 15 and @is_at_peace()
 
   @calming_ticks = calm_ticks
 }
@@ -103,8 +104,21 @@ pub fn Slug.tick(edit self, touches: [Touch], smell: Spot? = none) -> List<React
       and (old @nerves).cells[spot] is (:ready | :resting(1))
   }
 
-  // Until it's touched, no pulse is left over to circle, whatever it smells.
-  claim if touches.is_empty() and (old self).is_at_peace() { @is_at_peace() }
+  // From when it's new or calmed until it's touched, no pulse is left over to circle, whatever it
+  // smells.
+  claim if touches.is_empty() and (old self).is_at_peace() {
+    @is_at_peace() and @nerves.surplus() == 0 and @pacemaker.circling_ticks == 0
+  }
+
+  // Calming lasts 15 ticks. After the first it isn't dizzy, and only a touch has a cell firing.
+  claim @calming_ticks == max(old @calming_ticks - 1, 0)
+  claim if is_hushed { not @is_dizzy() }
+  claim if is_hushed and touches.is_empty() { @nerves.is_silent() }
+
+  // On the tenth, unless it has been touched, the head beats and a smell fires its cell.
+  claim if touches.is_empty() and (old self).is_at_peace() and old @calming_ticks == 6 {
+    has_beaten() and @nerves.is_firing(ring.head) and (@is_startled() or @fired_by_smell == smell)
+  }
 
   // The head keeps its time, and goes by the ring as it is once the pulses have moved on.
   spec head_before = if is_hushed { pacemaker.afresh } else { old @pacemaker }
@@ -178,6 +192,7 @@ pub fn Slug.tick(edit self, touches: [Touch], smell: Spot? = none) -> List<React
   }
 
   @calming_ticks = max(@calming_ticks - 1, 0)
+  proof ring.silence_leaves_nothing_over(@nerves)
   @skin.tick()
   if @pacemaker.tick(@nerves) { @nerves.excite(ring.head) }
 
@@ -191,7 +206,7 @@ pub fn Slug.tick(edit self, touches: [Touch], smell: Spot? = none) -> List<React
       @nerves.cells[spot] == if before == :ready and is_reached { :firing } else { before }
     }
 
-    invariant if done == 0 and (old self).is_at_peace() { @is_at_peace() }
+    invariant if done == 0 { identical(@nerves, untouched) }
     invariant every spot in 0..ring.size {
       @skin.trust[spot] == trust_after(old @skin, spot, touches[..done])
     }
@@ -254,9 +269,17 @@ fn Slug.has_room_at(self, spot: Spot) -> Bool {
   @nerves.is_quiet_at(spot) or (@calming_ticks == fresh_start and @nerves.is_rested())
 }
 
-// Nothing is circling, and all the pulses that it has will cancel.
-spec fn Slug.is_at_peace(self) -> Bool {
-  @nerves.is_settled() and @nerves.surplus() == 0 and @pacemaker.circling_ticks == 0
+// Nothing will circle unless it's touched. Either its pulses are about to stop, or they have and
+// every rest will be over by the fresh start, or all that it has will cancel.
+pub spec fn Slug.is_at_peace(self) -> Bool {
+  wait = @calming_ticks - fresh_start
+  if @calming_ticks == calm_ticks {
+    true
+  } else if wait > 0 {
+    @nerves.is_ready_within(wait) and @pacemaker.until_beat == wait
+  } else {
+    @nerves.is_settled() and @nerves.surplus() == 0
+  }
 }
 
 // A spot's trust partway through a tick, once it has felt these touches.

@@ -29,7 +29,37 @@ spec fn are_in_step(one: Cell, other: Cell) -> Bool {
 }
 
 pub spec fn Ring.is_clear_round(self, spot: Spot) -> Bool {
-  @is_ready(counterclockwise_of(spot)) and @is_ready(clockwise_of(spot))
+  @cells[counterclockwise_of(spot)] is not :resting(_)
+    and @cells[clockwise_of(spot)] is not :resting(_)
+}
+
+pub spec fn Ring.is_silent(self) -> Bool {
+  every spot in 0..size { not @is_firing(spot) }
+}
+
+// No cell is firing, and each will be ready after this many ticks.
+pub spec fn Ring.is_ready_within(self, ticks: Int) -> Bool {
+  every spot in 0..size {
+    match @cells[spot] {
+      :ready => true
+      :firing => false
+      :resting(left) => left <= ticks
+    }
+  }
+}
+
+pub proof fn silence_leaves_nothing_over(nerves: Ring) {
+  claim if nerves.is_silent() { nerves.surplus() == 0 }
+  claim if nerves.is_ready_within(0) { nerves.is_settled() }
+
+  if nerves.is_silent() { silence_adds_nothing(nerves, size) }
+}
+
+proof fn silence_adds_nothing(nerves: Ring, count: Size) {
+  require nerves.is_silent(), count <= size
+  claim nerves.surplus_below(count) == 0
+
+  if count > 0 { silence_adds_nothing(nerves, count - 1) }
 }
 
 spec fn has_moved_on(before: Ring, after: Ring) -> Bool {
@@ -77,4 +107,21 @@ proof fn pulses_leave_in_pairs(before: Ring, after: Ring, center: Spot) {
   claim if has_fired_only(before, after, center) and before.is_clear_round(center) {
     after.surplus() == before.surplus() and (after.is_settled() or not before.is_settled())
   }
+
+  if has_fired_only(before, after, center) { firing_is_local(before, after, center, size) }
+}
+
+// Firing a cell changes the surplus only there and at its two neighbors.
+proof fn firing_is_local(before: Ring, after: Ring, center: Spot, count: Size) {
+  require has_fired_only(before, after, center), count <= size
+  claim after.surplus_below(count) - before.surplus_below(count)
+    == gain_below(before, after, counterclockwise_of(center), count)
+      + gain_below(before, after, center, count)
+      + gain_below(before, after, clockwise_of(center), count)
+
+  if count > 0 { firing_is_local(before, after, center, count - 1) }
+}
+
+spec fn gain_below(before: Ring, after: Ring, spot: Spot, count: Size) -> Int {
+  if spot < count { after.surplus_at(spot) - before.surplus_at(spot) } else { 0 }
 }
