@@ -251,8 +251,8 @@ fn Slug.sniff(edit self, smell: Spot?) {
 
   // It touches nothing but the nerves, and does fire its cell whenever it may.
   claim identical(self, Slug { ..old self, nerves: @nerves, fired_by_smell: @fired_by_smell })
-  claim if smell is some(spot) and (old self).has_appetite() and (old self).has_room_at(spot) {
-    @fired_by_smell == spot
+  claim if smell is some(spot) and (old self).has_appetite() and (old @nerves).is_quiet_at(spot) {
+    @fired_by_smell == spot or @calming_ticks > 5
   }
 
   @fired_by_smell = none
