@@ -1,5 +1,64 @@
 # Reviews
 
+## 2027-01-08, second review, at ffe4a91
+
+Two more bugs, both in how the page meets the browser. The program wasn't changed, so the two in the
+first review still stand. This one looked where that one didn't.
+
+### Bugs
+
+**1. On a phone, zooming in on the notes can put every control out of reach.**
+- Input: at 390 by 800 with a touch screen, tap Notes. Spread two fingers from 40 to 180 pixels
+  apart, round (270, 130), which enlarges the text 1.5 times. Tap Close. Then try to zoom out, or to
+  drag the page to its controls.
+- Right answer: the visitor can get back to the whole page. It let them zoom in, and README.md says
+  that the panels and controls are inside the window.
+- What it did: it stayed zoomed in, with the sea filling the screen. The instruments and all of the
+  controls were off it, including Notes. Nine pinches, nine drags and a double tap didn't move the
+  view, and those that landed on the animal touched it. A reload kept the zoom too. The same
+  happened at 1.6 and 2.3 times. While the notes are still open, a pinch does zoom out.
+- Seen on the built site, with Chromium's touch emulation, and not on a real phone.
+
+**2. After the browser resets its graphics, the sea is gone and the animal smears until a reload.**
+- Input: open the page at 800 by 500, in a Chromium that draws canvases on the GPU. Restart its
+  graphics process with the DevTools command `Browser.crashGpuProcess`, and watch. A visitor would
+  meet this when a graphics driver resets, or a phone takes back a hidden tab's graphics memory.
+- Right answer: the animal swims over its reef as before. The browser restored every canvas within
+  six seconds, and the diagram came back as it should.
+- What it did: the reef and the blue water never came back, and each frame was left under the next.
+  The animal lay on a pile of its old outlines, against black, in a solid band of old glow that hid
+  where the pulses were. It was the same a minute later, and after a resize. A reload loses the
+  animal's trust and the discoveries.
+- Seen in both of two tries on the built site, with a GPU in software (`--enable-gpu
+  --use-angle=swiftshader --enable-unsafe-swiftshader --ignore-gpu-blocklist
+  --enable-gpu-rasterization`). The reset was forced, so how often it happens wasn't measured.
+
+### For the owner to decide
+
+- **Should it turn back for any morsel that it smells?** README.md promises a meal only within two
+  lengths, and undisturbed. A morsel 2.8 lengths behind a new animal was never eaten, though one at
+  2.5 was. In 3 of 120 runs, one that was dropped within two lengths just after pokes was lost too.
+  The animal swam away while startled, smelled it for two or three seconds, and went on out of
+  range. Such a morsel holds one of the five places for two minutes.
+
+### Tried, with nothing found
+
+- **Several morsels:** in 150 runs with two to five round it, it ate them all, each within 40
+  seconds of the last.
+- **The button while pulses circle:** it never went back to "Twirl it" too soon. That was with a tap
+  of each tool at every cell, with each tool held at 24 cells, and through the head's own calming of
+  one to four pulses.
+- **Twirl it just after a meal:** it left one to five pulses in 30 runs, and the animal stayed
+  upright.
+- **Discoveries:** doing as the hints say found all nine, in all of 40 runs. After ten idle minutes
+  it was level, nothing had circled, and it still hunted.
+- **Strokes:** letting go over the controls or outside the window, a second mouse button, opening
+  the notes in mid-stroke, a pen that hovers and then presses, and two fingers that are nearly still.
+- **Keys:** the order of Tab, keys after dismissing an announcement or closing the notes, the number
+  pad, and a French layout's shifted digits. With a Russian layout, the P key does nothing.
+- **The rest:** a pile of announcements with one dismissed, by finger and by mouse, leaving the page
+  and going Back, a light color scheme, and forced colors.
+
 ## 2027-01-08, at 3a4ad70
 
 Two bugs, both in Calm it. The program wasn't changed.
