@@ -1,0 +1,48 @@
+#!/usr/bin/env node
+// A zoom never leaves the controls out of reach.
+import assert from "node:assert/strict";
+import { test } from "node:test";
+import { becomesTrue, openPage } from "./chromium.mjs";
+
+const notes = "footer .glass:last-child > button:last-of-type";
+const poke = ".tools button:nth-child(3)";
+
+const scaleOf = (page) => page.run(() => visualViewport.scale);
+
+// Moves two fingers from one distance apart to another, round a place in the window.
+function pinch(page, [x, y], from, to) {
+  const gaps = [0, 1, 2, 3, 4, 5, 6].map((step) => from + ((to - from) * step) / 6);
+  return page.touch(...gaps.map((gap) => [[x - gap / 2, y], [x + gap / 2, y]]));
+}
+
+function isWholePageInView(page) {
+  return page.run(() => {
+    const { offsetLeft: x, offsetTop: y, width, height } = visualViewport;
+    return [...document.querySelectorAll("aside, footer button")].every((part) => {
+      const box = part.getBoundingClientRect();
+      return x <= box.left && box.right <= x + width && y <= box.top && box.bottom <= y + height;
+    });
+  });
+}
+
+for (const isPhone of [true, false]) {
+  const device = isPhone ? "a phone" : "a laptop";
+
+  test(`on ${device}, the notes can be enlarged, and the whole page comes back`, async (t) => {
+    const page = await openPage(t, { width: 390, height: 800, isPhone });
+    await page.tap(notes);
+    await pinch(page, [270, 130], 40, 160);
+    assert.ok((await scaleOf(page)) > 1.2);
+    await page.tap("[aria-label=Close]");
+    assert.equal(await page.text("dialog"), undefined);
+    if ((await scaleOf(page)) > 1) await pinch(page, [195, 400], 300, 2);
+    assert.ok(await isWholePageInView(page));
+    await page.tap(poke);
+    assert.equal(await page.text(".tools [aria-pressed=true]"), "Poke");
+
+    await pinch(page, await page.middleOf("#clearing"), 40, 300);
+    const verdict = () => page.text("#reaction .verdict");
+    assert.ok(await becomesTrue(async () => (await verdict()) === "Too rough! It flinched."));
+    assert.equal(await scaleOf(page), 1);
+  });
+}
