@@ -127,19 +127,26 @@ class Page {
 
   async press(...keys) {
     for (const key of keys) {
-      await this.send("Input.dispatchKeyEvent", { type: "keyDown", key });
-      await this.send("Input.dispatchKeyEvent", { type: "keyUp", key });
+      const event = { key, windowsVirtualKeyCode: key === "Escape" ? 27 : 0 };
+      await this.send("Input.dispatchKeyEvent", { type: "keyDown", ...event });
+      await this.send("Input.dispatchKeyEvent", { type: "keyUp", ...event });
     }
 
     await this.settle();
   }
 
-  // Each step has the places of all the fingers, which lift after the last.
+  // Each step has the places of all the fingers on the screen. They lift after the last.
   async touch(...steps) {
     for (const [index, places] of steps.entries()) {
+      // DevTools takes the page's pixels, which grow as it's zoomed.
+      const scale = await this.run(async () => {
+        await new Promise(requestAnimationFrame);
+        return visualViewport.scale;
+      });
+
       await this.send("Input.dispatchTouchEvent", {
         type: index === 0 ? "touchStart" : "touchMove",
-        touchPoints: places.map(([x, y], id) => ({ x, y, id })),
+        touchPoints: places.map(([x, y], id) => ({ x: x / scale, y: y / scale, id })),
       });
     }
 
@@ -147,10 +154,12 @@ class Page {
     await this.settle();
   }
 
+  // Where an element's middle is on the screen.
   middleOf(selector) {
     return this.run((selector) => {
       const { x, y, width, height } = document.querySelector(selector).getBoundingClientRect();
-      return [x + width / 2 - visualViewport.offsetLeft, y + height / 2 - visualViewport.offsetTop];
+      const { offsetLeft, offsetTop, scale } = visualViewport;
+      return [(x + width / 2 - offsetLeft) * scale, (y + height / 2 - offsetTop) * scale];
     }, selector);
   }
 
