@@ -105,6 +105,9 @@ aside h2 {
   touch-action: none;
 }
 
+/* Some browsers zoom whatever the page's limit. Then fingers have to be able to undo it. */
+.zoomed :is(#sea, #dial) { touch-action: manipulation }
+
 #reaction {
   padding-top: 0.9rem;
   border-top: 1px solid #9be3ee24;

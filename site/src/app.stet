@@ -8,12 +8,18 @@ import ./nerve_panel { NervePanel }
 import ./readout { Readout }
 import ./stage { Stage }
 import ./tank { Tank }
+import ./zoom
 
 // Only a reload brings a new animal.
 claim never uses Tank.new except [aquarium.tank_on_loading]
 
 view Page() {
-  <main class="dark" on.keydown={keys.press(event)} on.contextmenu={aquarium.lift_mouse()}>
+  <main
+    class="dark"
+    class.zoomed={zoom.is_zoomed}
+    on.keydown={keys.press(event)}
+    on.contextmenu={aquarium.lift_mouse()}
+  >
     <Stage/>
     <header><h1>"The Ruffled Sea Slug"</h1><Hint/></header>
     <aside class="glass"><NervePanel/><Readout/></aside>

@@ -34,15 +34,33 @@ pub view Hint() {
 pub view FieldNotes() {
   var is_open = false
 
-  <button on.click={@is_open = true}>
+  // A phone zooms only while the notes are open, so closing them brings back the whole page.
+  var most_zoom = 1
+
+  fn open() {
+    @most_zoom = 5
+    @is_open = true
+  }
+
+  action close() {
+    skip if running
+
+    // Chromium heeds a lower limit only when the layout next changes, so that has to come second.
+    @most_zoom = 1
+    await next_draw()
+    @is_open = false
+  }
+
+  <meta name="viewport" content="width=device-width, initial-scale=1, maximum-scale={@most_zoom}"/>
+  <button on.click={open()}>
     <Icon name={icons.notebook_pen}/>
     "Notes {@found.size}/{Note.all.size}"
   </button>
   if @is_open {
-    <dialog.Dialog aria-label="Field notes" on.close={@is_open = false}>
+    <dialog.Dialog aria-label="Field notes" on.close={close()}>
       <header class="row">
         <h2>"Field notes"</h2>
-        <button class="ghost icon end" aria-label="Close" on.click={@is_open = false}>
+        <button class="ghost icon end" aria-label="Close" on.click={close()}>
           <Icon name={icons.x}/>
         </button>
       </header>
