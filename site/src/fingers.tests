@@ -1,5 +1,5 @@
 // The controls, while other fingers are down.
-import test_tabs { BrowserTab, css, open_blank_tab, wait }
+import test_tabs { BrowserTab, becomes_true, css, open_blank_tab, wait }
 import ./helpers { dial, dial_point, nerves, reaction, sea }
 
 with test_tabs
@@ -68,4 +68,89 @@ test "a second finger that slides off Pause chooses nothing, and its tap pauses"
   expect not is_on(tab, "Pause")
   tap_with(tab, "Pause")
   expect is_on(tab, "Pause")
+}
+
+// What other fingers do during a tap.
+type Company = alone | held | two_held | stroking | arriving | leaving | passing
+
+// They land at `place`, and they've all lifted by the end.
+fn tap_in(tab: BrowserTab, control: Str, company: Company, place: (Text, F64, F64)) {
+  (canvas, x, y) = place
+  if company is (:held | :two_held | :stroking | :leaving) { tab.finger_down(canvas, x, y) }
+  if company == :two_held { tab.finger_down(sea, 30.0, 200.0, finger: 3) }
+  put_finger_on(tab, control)
+  if company is (:arriving | :passing) { tab.finger_down(canvas, x, y) }
+  if company == :stroking { tab.finger_move(canvas, x + 40.0, y) }
+  if company is (:leaving | :passing) { tab.finger_up() }
+  tab.finger_up(finger: 2)
+  if company is (:held | :two_held | :stroking | :arriving) { tab.finger_up() }
+  if company == :two_held { tab.finger_up(finger: 3) }
+}
+
+const switches = ["Slow motion", "Chimes", "Pause"]
+const tools = ["Poke", "Food", "Feather", "Fingertip"]
+
+test "every control answers a tap exactly once, whatever other fingers are doing" {
+  set_time_limit(5m)
+  tab = open_phone()
+  company = each(Company.all)
+  places = [(Text(sea), 195.0, 330.0), (Text(dial), 10.0, 46.0)]
+  tab.press("t")
+  wait(600ms)
+  tap_in(tab, "Dismiss", company, (sea, 30.0, 300.0))
+  wait(600ms)
+  expect tab.count(css(".toast")) == 0
+
+  tab.press("c")
+  expect becomes_true(4s, () => tab.is_visible("Calm it"))
+  tap_in(tab, "Calm it", company, places[0])
+  expect tab.is_visible("Calming…")
+  for i, control in switches[..] + tools {
+    tap_in(tab, control, company, places[i % 2])
+    expect is_on(tab, control)
+  }
+
+  tap_in(tab, css("footer button", showing: "Notes"), company, places[0])
+  expect tab.is_visible("Field notes")
+}
+
+test "the notes can be opened, unfolded and closed while a finger stays on the sea" {
+  set_time_limit(2m)
+  tab = open_phone()
+  tab.resize(390, 1200)
+  tab.finger_down(sea, 30.0, 200.0)
+  tap_with(tab, "Notes 0/9")
+  wait(400ms)
+  expect not tab.is_visible("Aim clockwise")
+  tap_with(tab, css("summary"))
+  expect tab.is_visible("Aim clockwise")
+  tap_with(tab, "Close")
+  expect not tab.is_visible("Field notes")
+}
+
+test "a finger that slides off a control, or is interrupted, chooses nothing" {
+  set_time_limit(5m)
+  tab = open_phone()
+  has_company = each(true, false)
+  before = tab.screen()
+
+  // It goes to the water, to the next control, away and back, or only just over the edge.
+  for (control, path) in [
+    ("Poke", [(20.0, -150.0)][..]),
+    ("Chimes", [(-20.0, 20.0)]),
+    ("Notes 0/9", [(20.0, -150.0), (20.0, 20.0)]),
+    ("Food", [(20.0, -4.0)]),
+  ] {
+    if has_company { tab.finger_down(sea, 30.0, 200.0) }
+    tab.finger_down(control, 20.0, 4.0, finger: 2)
+    for (x, y) in path { tab.finger_move(control, x, y, finger: 2) }
+    tab.finger_up(finger: 2)
+    if has_company { tab.finger_up() }
+    expect tab.screen() == before
+  }
+
+  if has_company { tab.finger_down(sea, 30.0, 200.0) }
+  put_finger_on(tab, "Pause")
+  tab.cancel_touch()
+  expect tab.screen() == before
 }
