@@ -183,6 +183,9 @@ footer .glass {
   background: none;
   box-shadow: none;
   color: inherit;
+
+  /* If the browser took a finger that slid off, the page would hear no others until it lifted. */
+  touch-action: pinch-zoom;
 }
 
 .glass > button:hover:enabled { background: #ffffff1a }

@@ -3,6 +3,7 @@ import widgets/tooltips
 import ./aquarium
 import ./dock { Dock }
 import ./field_notes { Hint }
+import ./fingers
 import ./keys
 import ./nerve_panel { NervePanel }
 import ./readout { Readout }
@@ -19,6 +20,7 @@ view Page() {
     class.zoomed={zoom.is_zoomed}
     on.keydown={keys.press(event)}
     on.contextmenu={aquarium.lift_mouse()}
+    on.mount={fingers.listen()}
   >
     <Stage/>
     <header><h1>"The Ruffled Sea Slug"</h1><Hint/></header>

@@ -154,3 +154,12 @@ test "a finger that slides off a control, or is interrupted, chooses nothing" {
   tab.cancel_touch()
   expect tab.screen() == before
 }
+
+test "a finger that has slid from a control onto the sea doesn't hold up another's tap" {
+  set_time_limit(2m)
+  tab = open_phone()
+  put_finger_on(tab, "Poke", finger: 1)
+  tab.finger_move("Poke", 20.0, -500.0)
+  tap_with(tab, "Pause")
+  expect is_on(tab, "Pause") and not is_on(tab, "Poke")
+}
