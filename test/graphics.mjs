@@ -72,3 +72,36 @@ test("after the graphics restart, the picture is what it would have been", async
   await restartGraphics(page);
   assert.deepEqual(await look(page), still);
 });
+
+// Runs before the page does, and lists every canvas that's drawn on, whether or not it's shown.
+function listPens() {
+  window.pens = new Set();
+  const { getContext } = HTMLCanvasElement.prototype;
+  HTMLCanvasElement.prototype.getContext = function (...options) {
+    const pen = getContext.apply(this, options);
+    pens.add(pen);
+    return pen;
+  };
+}
+
+// A browser restores each canvas in its own time, blank and with a new pen.
+test("whichever canvas is lost, and however often, a still picture comes back", async (t) => {
+  const page = await openPage(t, { width: 800, height: 500 });
+  await page.send("Page.enable");
+  await page.send("Page.addScriptToEvaluateOnNewDocument", { source: `(${listPens})()` });
+  await page.load("Page.reload");
+  const still = await look(page);
+  const count = await page.run(() => pens.size);
+  assert.ok(count >= 2);
+  for (let loss = 0; loss < 2 * count; loss++) {
+    await page.run((index) => {
+      const pen = [...pens][index];
+      pen.canvas.dispatchEvent(new Event("contextlost"));
+      pen.reset();
+      pen.canvas.dispatchEvent(new Event("contextrestored"));
+    }, loss % count);
+
+    await page.settle();
+    assert.deepEqual(await look(page), still, `canvas ${loss % count} of ${count} didn't come back`);
+  }
+});
