@@ -14,11 +14,15 @@ pub fn Backdrop.new() -> Backdrop {
   Backdrop { floor: sheet(reef.tile_size, reef.paint_tile), light: sheet(light_size, paint_light) }
 }
 
-fn sheet(size: F64, paint: fn(CanvasRenderingContext2D)) -> HTMLCanvasElement {
+fn sheet(size: F64, paint: later nonblocking fn(CanvasRenderingContext2D)) -> HTMLCanvasElement {
   canvas = document.create_element("canvas")
   canvas.width = size
   canvas.height = size
-  if canvas.get_context("2d") is some(pen) { paint(pen) }
+  pen = canvas.get_context("2d") else return canvas
+  paint(pen)
+
+  // When the browser resets its graphics, a canvas comes back blank.
+  canvas.on_contextrestored(_ => paint(pen))
   canvas
 }
 
