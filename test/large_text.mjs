@@ -113,3 +113,43 @@ test("at 24 pixels, all of the notes' text is half as large again, and they fit"
     assert.ok(await page.run(fits, width, height), `they don't fit ${width} by ${height}`);
   }
 });
+
+test("where there's room, the words round the animal grow in full too", async (t) => {
+  const page = await openBusyPage(t, {});
+  await page.resize(1920, 1200);
+  assert.deepEqual(await growth(page, "main"), ["1.50"]);
+});
+
+let seed = 1;
+
+// A window that README.md promises. Small ones are likelier, and every run draws the same.
+function drawWindow() {
+  const draw = (least) => {
+    seed = (seed * 48271) % 2147483647;
+    return Math.floor(least * 4 ** (seed / 2147483647));
+  };
+
+  const [width, height] = [draw(320), draw(300)];
+  const isPromised = width > height ? width >= 568 : height >= 550;
+  return isPromised ? [width, height] : drawWindow();
+}
+
+// These leave the least room for the diagram.
+const tight = [[392, 550], [392, 640], [496, 550], [550, 550]];
+
+// A touch screen has larger words on its controls.
+for (const hasTouch of [true, false]) {
+  test(`any window fits at any font size, with ${hasTouch ? "a finger" : "a mouse"}`, async (t) => {
+    const page = await openBusyPage(t, {});
+    await page.send("Emulation.setTouchEmulationEnabled", { enabled: hasTouch });
+    const found = [];
+    for (let size = 16; size <= 24; size++) {
+      await setFontSize(page, size);
+      const drawn = Array.from({ length: 50 }, drawWindow);
+      const faults = await faultsAt(page, [...phones, ...tight, ...drawn]);
+      found.push(...faults.map((fault) => `Font size ${size}: ${fault}`));
+    }
+
+    assert.deepEqual(found, []);
+  });
+}
