@@ -9,13 +9,39 @@
   --flinch: #ff6a55;
   --food: #b6ff4d;
   --quiet: #a5c8cf;
-  --title-width: 13.75rem;
+
+  /* The layout is in rems, and needs a window of 35.5 by 18.75 of them, or 20 by 34.375. So above 16
+     pixels, a rem follows the browser's font size only as far as the window still holds that many. */
+  font-size: min(100%, max(16px, min(100vw / 35.5, 100dvh / 18.75)));
+
+  /* This does follow it in full. Unless something here does, Chromium misses a change of size. */
+  line-height: 1rlh;
 }
 
-body { background: #04161f }
+@media (orientation: portrait) {
+  :root { font-size: min(100%, max(16px, min(100vw / 20, 100dvh / 34.375))) }
+}
+
+/* What a rem would be without that limit. */
+@property --full-rem {
+  syntax: "<length>";
+  inherits: true;
+  initial-value: 16px;
+}
+
+/* It stands for the window in the queries below, since a media query's rem ignores the limit. */
+body {
+  --full-rem: 1em;
+  position: fixed;
+  inset: 0;
+  container-type: size;
+  background: #04161f;
+  font-size: medium;
+}
 
 /* Each part has its own cell of this grid, and the animal is drawn to fit the clearing. */
 main {
+  --title-width: 13.75rem;
   position: fixed;
   inset: 0;
   display: grid;
@@ -24,6 +50,7 @@ main {
     "dock dock dock" auto
     / var(--title-width) minmax(0, 1fr) auto;
   color: #e8f6f5;
+  font-size: var(--look-text);
   -webkit-user-select: none;
   user-select: none;
 }
@@ -222,14 +249,22 @@ dialog, .toast {
   background: #06212f;
 }
 
+/* The notes can scroll, so they follow the browser's font size in full. */
 dialog {
-  width: min(40rem, 100vw - 1.5rem);
+  width: min(40 * var(--full-rem), 100vw - 1.5rem);
   max-width: none;
+  font-size: calc(0.875 * var(--full-rem));
   -webkit-user-select: text;
   user-select: text;
 }
 
-dialog h2 { font: italic 1.6rem var(--font-heading) }
+@media (pointer: coarse) {
+  dialog { font-size: var(--full-rem) }
+}
+
+dialog h2 { font: italic calc(1.6 * var(--full-rem)) var(--font-heading) }
+
+dialog header button { font-size: inherit }
 
 .notes {
   display: grid;
@@ -239,7 +274,7 @@ dialog h2 { font: italic 1.6rem var(--font-heading) }
 
 .notes li {
   display: grid;
-  grid-template-columns: 1.75rem 1fr;
+  grid-template-columns: calc(1.75 * var(--full-rem)) 1fr;
   margin: 0;
   color: var(--quiet);
 }
@@ -247,7 +282,7 @@ dialog h2 { font: italic 1.6rem var(--font-heading) }
 .notes h3 {
   margin: 0;
   color: white;
-  font: italic 1.1rem/1.3 var(--font-heading);
+  font: italic calc(1.1 * var(--full-rem))/1.3 var(--font-heading);
 }
 
 .notes p {
@@ -257,8 +292,8 @@ dialog h2 { font: italic 1.6rem var(--font-heading) }
 
 .notes .found :is(span, h3) { color: var(--trust) }
 
-@media (width < 80rem) {
-  :root { --title-width: min(23vw, 19rem) }
+@container (width < 80rem) {
+  main { --title-width: min(23vw, 19rem) }
 
   main > header { width: auto }
 
@@ -274,7 +309,7 @@ dialog h2 { font: italic 1.6rem var(--font-heading) }
 
 /* A smaller window has room for just the newest announcement. */
 
-@media (width < 80rem), (max-height: 48rem), (max-aspect-ratio: 3/2) {
+@container (width < 80rem) or (max-height: 48rem) or (max-aspect-ratio: 3/2) {
   .toast {
     gap: 0.25rem;
     margin: 0;
@@ -288,7 +323,7 @@ dialog h2 { font: italic 1.6rem var(--font-heading) }
 
 /* With no room under the instruments, it takes the place of the title and the hint. */
 
-@media (width < 80rem), (max-height: 40rem), (max-aspect-ratio: 3/2) {
+@container (width < 80rem) or (max-height: 40rem) or (max-aspect-ratio: 3/2) {
   .toasts {
     --toasts-inset: 0.3rem auto auto 0.3rem;
     width: calc(var(--title-width) - 0.3rem);
@@ -300,7 +335,7 @@ dialog h2 { font: italic 1.6rem var(--font-heading) }
   main:has(dialog) .toast { visibility: hidden }
 }
 
-@media (max-width: 46rem), (max-height: 36rem) {
+@container (max-width: 46rem) or (max-height: 36rem) {
   main > header { margin: 0.6rem 0 0 0.75rem }
 
   h1 { font-size: 1.25rem }
@@ -313,7 +348,7 @@ dialog h2 { font: italic 1.6rem var(--font-heading) }
   aside { margin: 0.4rem 0.4rem 0 0 }
 }
 
-@media (max-width: 49rem), (max-height: 36rem) {
+@container (max-width: 49rem) or (max-height: 36rem) {
   main > footer {
     gap: 0.25rem 0.5rem;
     margin: 0 0.25rem 0.3rem;
@@ -326,7 +361,7 @@ dialog h2 { font: italic 1.6rem var(--font-heading) }
   .twirl { min-width: 6.5rem }
 }
 
-@media (max-height: 36rem) {
+@container (max-height: 36rem) {
   .glass > button { height: 2.25rem }
 
   .glass > .toggle { width: 2.25rem }
@@ -334,9 +369,9 @@ dialog h2 { font: italic 1.6rem var(--font-heading) }
 
 /* A control that has a word can do without its icon. */
 
-@media (max-width: 22.4rem),
-  (max-width: 44rem) and (max-height: 44rem),
-  (35rem < width <= 44rem) and (max-height: 52rem) {
+@container (max-width: 22.4rem)
+  or ((max-width: 44rem) and (max-height: 44rem))
+  or ((35rem < width <= 44rem) and (max-height: 52rem)) {
   footer .glass { gap: 0 }
 
   .glass > button:not(.toggle) svg { display: none }
@@ -344,7 +379,21 @@ dialog h2 { font: italic 1.6rem var(--font-heading) }
   .twirl { min-width: 5.25rem }
 }
 
-@media (orientation: portrait), (max-height: 36rem) {
+/* A touch screen has larger controls, except in these windows, which have no room for them. */
+
+@container ((22.4rem < width <= 23.25rem) and (height > 44rem))
+  or ((23.5rem < width <= 35rem) and (max-height: 37rem))
+  or ((35rem < width <= 37rem) and (max-height: 42rem))
+  or ((44rem < width <= 45.5rem) and (max-height: 36rem))
+  or ((44rem < width <= 46.5rem) and (44rem < height <= 50rem))
+  or ((49rem < width <= 51.25rem) and (36rem < height <= 56rem)) {
+  .glass > button {
+    min-height: 0;
+    font-size: var(--font-size);
+  }
+}
+
+@container (orientation: portrait) or (max-height: 36rem) {
   aside h2, #nerves .detail { display: none }
 
   #reaction {
@@ -355,7 +404,7 @@ dialog h2 { font: italic 1.6rem var(--font-heading) }
   .verdict { font-size: 0.95rem }
 }
 
-@media (max-height: 36rem) and (orientation: landscape) {
+@container (max-height: 36rem) and (orientation: landscape) {
   aside {
     gap: 0.3rem;
     padding: 0.4rem 0.6rem;
@@ -369,10 +418,9 @@ dialog h2 { font: italic 1.6rem var(--font-heading) }
 
 /* With no room beside the animal, the title and the hint lie in a strip above it. */
 
-@media (max-aspect-ratio: 3/2) {
-  :root { --title-width: 0px }
-
+@container (max-aspect-ratio: 3/2) {
   main {
+    --title-width: 0px;
     grid-template:
       "title panel" minmax(3.1rem, auto)
       "clearing panel" minmax(0, 1fr)
@@ -404,7 +452,7 @@ dialog h2 { font: italic 1.6rem var(--font-heading) }
 
 /* In a tall window, the instruments lie in a strip above the controls. */
 
-@media (orientation: portrait) {
+@container (orientation: portrait) {
   main {
     grid-template:
       "title" minmax(3.1rem, auto)
@@ -447,8 +495,8 @@ dialog h2 { font: italic 1.6rem var(--font-heading) }
 
 /* With no height to spare, the word on food goes beside the ring's verdict. */
 
-@media (orientation: portrait) and (24.5rem <= width < 31rem) and (max-height: 40rem) {
-  aside { grid-template-columns: min(13vh, 100vw - 20.75rem) 1fr }
+@container (orientation: portrait) and (24.5rem <= width < 31rem) and (max-height: 40rem) {
+  aside { grid-template-columns: clamp(4rem, 100vw - 20.75rem, 13vh) 1fr }
 
   #nerves > div {
     display: flex;
@@ -465,13 +513,17 @@ dialog h2 { font: italic 1.6rem var(--font-heading) }
 
 /* In a window that's nearly square, the instruments stand three abreast. */
 
-@media (orientation: portrait) and (min-width: 31rem) and (min-aspect-ratio: 4/5) {
+@container (orientation: portrait) and (min-width: 31rem) and (min-aspect-ratio: 4/5) {
   aside {
-    grid-template-columns: min(5.75rem, 11vh) auto 1fr;
+    grid-template-columns: clamp(4rem, 11vh, 5.75rem) auto 1fr;
     width: min(36rem, 100vw - 0.75rem);
   }
 
-  #dial { grid-row: auto }
+  /* At its smallest it juts into the padding, since the animal has no height to spare. */
+  #dial {
+    grid-row: auto;
+    margin-block: min(0px, (11vh - 4rem) / 2);
+  }
 
   #nerves > div { min-width: 10.5rem }
 
@@ -485,7 +537,7 @@ dialog h2 { font: italic 1.6rem var(--font-heading) }
 
 /* Here the controls have to keep to one row, so only a screen reader gets the tools' words. */
 
-@media (26rem <= width <= 35rem) and (max-height: 44rem) {
+@container (26rem <= width <= 35rem) and (max-height: 44rem) {
   .glass.tools > button, .glass > .toggle {
     width: min(2.5rem, (100vw - 12.25rem) / 7);
     padding: 0;
