@@ -150,3 +150,31 @@ test "a finger that's held down is felt while it's calming" {
     expect reaction(tab)[2] == "Strength 30, where it could bear {tolerance}"
   }
 }
+
+test "in slow motion, a tap just before Calm it is felt, and its pulses stop with the others" {
+  set_time_limit(15m)
+  tab = open_tab("/")
+  tab.set_frame_rate(20)
+  wait(200ms)
+  tab.click("Twirl it")
+  wait(4s + 50ms * each(0..16))
+  tab.press("s")
+  wait(1s)
+  for key in ["t", "c", "s"] { tab.press(key) }
+  expect button(tab) == "Calming…"
+  tab.set_frame_rate(4)
+  wait(5s)
+  expect nerves(tab)[0] == at_peace
+  expect reaction(tab)[1..] == ["That tickles! It flinched.", "Strength 30, where it could bear 15"]
+}
+
+test "a poke that has waited through a pause is felt, and Calm it stops its pulses" {
+  set_time_limit(3m)
+  tab = open_twirling(4s)
+  for key in ["3", "t", "p"] { tab.press(key) }
+  wait(2s)
+  tab.press("c")
+  expect tab.attribute("Pause", "aria-pressed") == "false"
+  wait(1s)
+  expect nerves(tab)[0] == at_peace and reaction(tab)[1] == "Too rough! It flinched."
+}
