@@ -59,6 +59,13 @@ pub type Hands { down: List<Hand> = [] }
 
 pub fn Hands.new() -> Hands { Hands {} }
 
+pub spec fn Hands.are_lifted(self) -> Bool { every hand in @down { hand.is_lifted } }
+
+// No hand is pressed, and no tap is waiting to be felt.
+pub spec fn Hands.are_idle(self) -> Bool {
+  every hand in @down { hand.is_lifted and not hand.is_new }
+}
+
 pub fn Hands.press(edit self, id: Int, tool: Tool, aim: Aim) {
   @lift(id)
   @down.push(Hand { id, tool, aim })
@@ -93,6 +100,8 @@ pub fn Hands.tick(edit self, spot_under: fn(Aim) -> Spot?) -> List<Touch> {
   claim every touch in result {
     any hand in old @down { hand.tool.allows(touch.strength) }
   }
+
+  claim if (old self).are_idle() { result.is_empty() and @are_idle() }
 
   // A tap can be over before a tick comes, and it still has to be felt.
   @down.retain(hand => hand.is_new or not hand.is_lifted)

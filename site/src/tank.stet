@@ -74,12 +74,20 @@ pub fn Tank.twirl(edit self) { @wants_twirl = true }
 pub fn Tank.calm(edit self) {
   claim @events == old @events + [Event.calm]
 
+  // Unless a hand is still pressed, nothing that came before can set a pulse circling after.
+  claim if (old @hands).are_lifted() { @is_at_peace() }
+
   // It calls off any twirl, and leaves the hands, the last touch and the discoveries alone.
   claim identical(self, Tank { ..old self, slug: @slug, events: @events, wants_twirl: false })
 
   @wants_twirl = false
   @slug.calm()
   @events = proof_only(@events + [Event.calm])
+}
+
+// Nothing will circle until it's touched or twirled anew.
+spec fn Tank.is_at_peace(self) -> Bool {
+  not @wants_twirl and @hands.are_idle() and @slug.is_at_peace()
 }
 
 // Returns false if the water has no room for another morsel.
@@ -142,6 +150,9 @@ fn Tank.tick(edit self) {
         and any Slug.tick(_, _, _) returned felt { @last_reaction == felt.get(given.size - 1) }
     }
   }
+
+  // Its peace lasts, whatever it smells.
+  claim if (old self).is_at_peace() { @is_at_peace() and not @slug.is_dizzy() }
 
   // Until it's asked to twirl, the only touches are the hands'.
   claim if not old @wants_twirl {

@@ -47,6 +47,41 @@ fn Tank.tap(edit self, tool: Tool, spot: Spot, ticks: Int) {
   for _ in 0..ticks { @tick() }
 }
 
+// Each tap has its tool, its spot, and how far it slid.
+test "any taps just before Calm it are felt as ever, and leave nothing circling" (
+  delay: Spot,
+  taps: List<(Tool, Spot, u8)>,
+) {
+  set_time_limit(2m)
+  var tank = Tank()
+  tank.twirl()
+  for _ in 0..delay { tank.tick() }
+  for (tool, spot, distance) in taps {
+    tank.hands.press(1, tool, :spot(spot))
+    tank.hands.move(1, :spot(spot), F64(distance) / 1000.0)
+    tank.hands.lift(1)
+  }
+
+  var uncalmed = copy tank
+  tank.calm()
+  tank.hands.pass_time(0.02)
+  uncalmed.hands.pass_time(0.02)
+  tank.tick()
+  uncalmed.tick()
+  expect tank.last_reaction == uncalmed.last_reaction
+  if not taps.is_empty() {
+    expect tank.slug.skin == uncalmed.slug.skin
+    expect tank.slug.is_startled() == uncalmed.slug.is_startled()
+    tank.tick()
+  }
+
+  expect tank.slug.nerves.firing_spots() == []
+  for _ in 0..30 {
+    tank.tick()
+    expect tank.slug.nerves.pulses().surplus() == 0
+  }
+}
+
 test "a twirl isn't forgotten because of a pulse that's about to die" {
   var tank = Tank()
   for _ in 0..16 { tank.tick() }
