@@ -23,7 +23,7 @@ pub var is_paused = Window.matches_media("(prefers-reduced-motion: reduce)")
 pub var marker: Spot? = none
 
 pub live is_circling = @tank.circling() is not none
-pub live is_calming = @tank.slug.is_calming()
+pub live is_calming = @tank.is_calming()
 
 // How many of the animal's seconds pass in one of ours.
 live pace = if @is_paused { 0.0 } else if @is_slow { 0.25 } else { 1.0 }

@@ -45,6 +45,8 @@ data Hand {
   ticks_to_wait: Int = 0,
   is_new: Bool = true,
   is_lifted: Bool = false,
+  // It had been lifted when Calm it was chosen.
+  is_set_aside: Bool = false,
 }
 
 // One frame can run several ticks, and the later ones have nothing new to measure.
@@ -56,10 +58,35 @@ fn Hand.measure_speed(edit self) {
 }
 
 pub type Hands { down: List<Hand> = [] }
+  claim every hand in @down { hand.is_lifted or not hand.is_set_aside }
+  // Only a press gives them something new to be felt.
+  claim every pub method except [press] {
+    if (old self).are_idle() { @are_idle() }
+  }
+  claim every pub method except [press] {
+    if (old self).are_set_aside() { @are_set_aside() }
+  }
 
 pub fn Hands.new() -> Hands { Hands {} }
 
-pub spec fn Hands.are_lifted(self) -> Bool { every hand in @down { hand.is_lifted } }
+pub spec fn Hands.are_lifted(self) -> Bool {
+  every hand in @down { hand.is_lifted }
+}
+
+pub spec fn Hands.are_set_aside(self) -> Bool {
+  every hand in @down { hand.is_set_aside }
+}
+
+pub spec fn Hands.has_tap_aside(self) -> Bool {
+  any hand in @down { hand.is_set_aside and hand.is_new }
+}
+
+// They're the same hands, whichever are set aside.
+pub spec fn Hands.is_same_as(self, other: Hands) -> Bool {
+  @down.size == other.down.size and every i, hand in other.down {
+    identical(hand, Hand { ..@down[i], is_set_aside: hand.is_set_aside })
+  }
+}
 
 // No hand is pressed, and no tap is waiting to be felt.
 pub spec fn Hands.are_idle(self) -> Bool {
@@ -88,6 +115,17 @@ pub fn Hands.lift(edit self, id: Int) {
   }
 }
 
+// Marks the taps that are over by now, to tell them from any that end later.
+pub fn Hands.set_taps_aside(edit self) {
+  for edit hand in @down { hand.is_set_aside = hand.is_lifted }
+}
+
+pub fn Hands.take_those_aside(edit self) -> Hands {
+  aside = @down.filter(hand => hand.is_set_aside)
+  @down.retain(hand => not hand.is_set_aside)
+  Hands { down: aside }
+}
+
 // Hands move in our time, not the animal's, so a stroke feels the same at any pace or frame rate.
 pub fn Hands.pass_time(edit self, seconds: F64) {
   for edit hand in @down { hand.seconds += seconds }
@@ -101,7 +139,7 @@ pub fn Hands.tick(edit self, spot_under: fn(Aim) -> Spot?) -> List<Touch> {
     any hand in old @down { hand.tool.allows(touch.strength) }
   }
 
-  claim if (old self).are_idle() { result.is_empty() and @are_idle() }
+  claim if (old self).are_idle() { result.is_empty() }
 
   // A tap can be over before a tick comes, and it still has to be felt.
   @down.retain(hand => hand.is_new or not hand.is_lifted)

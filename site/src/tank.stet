@@ -29,6 +29,7 @@ pub type Tank {
   // What came of the visitor's latest touch. A twirl's touches aren't theirs.
   pub readonly last_reaction: Reaction? = none,
   wants_twirl: Bool = false,
+  wants_calm: Bool = false,
   last_pose: Pose,
   pub readonly ticks: Int = 0,
   // How far the picture is between the last tick and this one, from 0 to 1.
@@ -44,7 +45,7 @@ pub type Tank {
   // Its past is never undone.
   claim every method { (old @events).is_prefix_of(@events) }
   claim every method { (old @journal).notes.is_prefix_of(@journal.notes) }
-  claim every pub method except [advance, calm] { identical(@slug, old @slug) }
+  claim every pub method except [advance] { identical(@slug, old @slug) }
   claim every pub method except [advance] { @last_reaction == old @last_reaction }
   claim every pub method except [advance, drop] { identical(@food, old @food) }
 
@@ -71,23 +72,31 @@ pub fn Tank.circling(self) -> Circling? {
 // Starts pulses circling as a person could, by touches of a feather that are timed just right.
 pub fn Tank.twirl(edit self) { @wants_twirl = true }
 
+// Calming begins on the next tick, once any taps that are over by now have been felt.
 pub fn Tank.calm(edit self) {
-  claim @events == old @events + [Event.calm]
-
   // Unless a hand is still pressed, nothing that came before can set a pulse circling after.
   claim if (old @hands).are_lifted() { @is_at_peace() }
 
-  // It calls off any twirl, and leaves the hands, the last touch and the discoveries alone.
-  claim identical(self, Tank { ..old self, slug: @slug, events: @events, wants_twirl: false })
+  // It calls off any twirl, keeps every hand, and leaves the last touch and the discoveries alone.
+  claim identical(self, Tank { ..old self, hands: @hands, wants_twirl: false, wants_calm: true })
+  claim @hands.is_same_as(old @hands)
 
   @wants_twirl = false
-  @slug.calm()
-  @events = proof_only(@events + [Event.calm])
+  @wants_calm = true
+  @hands.set_taps_aside()
 }
+
+pub fn Tank.is_calming(self) -> Bool { @wants_calm or @slug.is_calming() }
 
 // Nothing will circle until it's touched or twirled anew.
 spec fn Tank.is_at_peace(self) -> Bool {
-  not @wants_twirl and @hands.are_idle() and @slug.is_at_peace()
+  not @wants_twirl
+    and if @wants_calm { @hands.are_set_aside() } else { @hands.are_idle() and @slug.is_at_peace() }
+}
+
+// How many times it has begun calming, counting one that's about to.
+spec fn Tank.calmings(self) -> Int {
+  @events.size - @ticks + if @wants_calm { 1 } else { 0 }
 }
 
 // Returns false if the water has no room for another morsel.
@@ -116,15 +125,16 @@ pub fn Tank.advance(edit self, seconds: F64) {
   // It lives through each whole tick that has come due, and what's left over is kept for later.
   spec owed = old @blend + seconds * F64(ticks_per_second)
   spec whole = max(owed.floor().to_int_clamped(), 0)
-  claim @ticks == old @ticks + whole and @events.size == old @events.size + whole
+  claim @ticks == old @ticks + whole and @calmings() == (old self).calmings()
   claim identical(@blend, owed - owed.floor())
+  claim if (old self).is_at_peace() { @is_at_peace() }
 
   // Time neither drops a morsel nor moves one.
   claim food.has_only_dwindled(old @food, @food)
 
   due = @blend + seconds * F64(ticks_per_second)
   for done in 0..due.floor().to_int_clamped() {
-    invariant @ticks == old @ticks + done and @events.size == old @events.size + done
+    invariant @ticks == old @ticks + done and @calmings() == (old self).calmings()
 
     @tick()
   }
@@ -138,11 +148,11 @@ pub fn Tank.advance(edit self, seconds: F64) {
 }
 
 fn Tank.tick(edit self) {
-  claim @ticks == old @ticks + 1 and @events.size == old @events.size + 1
+  claim @ticks == old @ticks + 1 and @calmings() == (old self).calmings()
   claim identical(@last_pose, (old @slug).body.pose)
 
   // The last touch is the latest that a hand gave, with what the animal made of it.
-  claim any Hands.tick(_, _) returned given {
+  claim any Tank.take_touches(_) returned given {
     if given.is_empty() {
       @last_reaction == old @last_reaction
     } else {
@@ -152,12 +162,21 @@ fn Tank.tick(edit self) {
   }
 
   // Its peace lasts, whatever it smells.
-  claim if (old self).is_at_peace() { @is_at_peace() and not @slug.is_dizzy() }
+  claim if (old self).is_at_peace() {
+    @is_at_peace() and (@wants_calm or (@slug.nerves.surplus() == 0 and not @slug.is_dizzy()))
+  }
+
+  // Calming waits for just one tick, and only for a tap that was over before it.
+  claim if @wants_calm {
+    old @wants_calm and (old @hands).has_tap_aside() and not @hands.has_tap_aside()
+  }
+
+  claim if old @wants_calm and not @wants_calm { @slug.is_calming() and not @slug.is_dizzy() }
 
   // Until it's asked to twirl, the only touches are the hands'.
   claim if not old @wants_twirl {
     not @wants_twirl
-      and any Hands.tick(_, _) returned given {
+      and any Tank.take_touches(_) returned given {
         any Slug.tick(_, touches, _) returned _ { touches == given }
       }
   }
@@ -170,9 +189,7 @@ fn Tank.tick(edit self) {
   claim food.is_left_of(old @food, @slug, @ticks, @food)
   claim food.has_only_dwindled(old @food, @food)
 
-  var reaching = @hands
-  by_hand = reaching.tick(aim => @spot_under(aim))
-  @hands = reaching
+  by_hand = @take_touches()
   touches = by_hand + @twirling_touches()
   smell = @food.smelled_by(@slug).map(morsel => nose.steer(@slug.body, morsel.position))
 
@@ -187,6 +204,36 @@ fn Tank.tick(edit self) {
   @wake.tick(@slug, reactions, meal)
 }
 
+// The hands' touches for this tick. Calming stops only the pulses that have already begun, so taps
+// from before Calm it get a tick to themselves first.
+fn Tank.take_touches(edit self) -> List<Touch> {
+  // No touch that a hand gives is dropped, and none is made up.
+  claim any Hands.tick(_, _) returned given { given == result }
+  claim every Hands.tick(_, _) returned given { given.is_empty() or given == result }
+  claim if (old self).is_at_peace() { @is_at_peace() and (@wants_calm or result.is_empty()) }
+
+  var reaching = @hands
+  var touches = List<Touch>()
+  if @wants_calm {
+    var earlier = reaching.take_those_aside()
+    touches = earlier.tick(aim => @spot_under(aim))
+  }
+
+  if touches.is_empty() {
+    if @wants_calm { @begin_calming() }
+    touches = reaching.tick(aim => @spot_under(aim))
+  }
+
+  @hands = reaching
+  touches
+}
+
+fn Tank.begin_calming(edit self) {
+  @wants_calm = false
+  @slug.calm()
+  @events = proof_only(@events + [Event.calm])
+}
+
 fn Tank.spot_under(self, aim: Aim) -> Spot? {
   match aim {
     :canvas(pixel, clearing) => Figure(self, clearing).spot_under(pixel)
@@ -196,6 +243,8 @@ fn Tank.spot_under(self, aim: Aim) -> Spot? {
 }
 
 fn Tank.twirling_touches(edit self) -> List<Touch> {
+  claim if not old @wants_twirl { result.is_empty() and identical(self, old self) }
+
   // Dying pulses can keep the count uneven for a while, so it's only done once that has lasted.
   if @slug.nerves.pulses().surplus() != 0 {
     if @slug.pacemaker.circling_ticks > ticks_per_second { @wants_twirl = false }

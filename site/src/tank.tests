@@ -62,7 +62,8 @@ test "any taps just before Calm it are felt as ever, and leave nothing circling"
     tank.hands.lift(1)
   }
 
-  var uncalmed = copy tank
+  // Calm it also calls off the twirl, whose touches would earn trust.
+  var uncalmed = Tank { ..tank, wants_twirl: false }
   tank.calm()
   tank.hands.pass_time(0.02)
   uncalmed.hands.pass_time(0.02)
@@ -80,6 +81,16 @@ test "any taps just before Calm it are felt as ever, and leave nothing circling"
     tank.tick()
     expect tank.slug.nerves.pulses().surplus() == 0
   }
+}
+
+test "neither a tap on open water nor a finger that's still pressed puts off calming" {
+  var tank = Tank()
+  tank.hands.press(1, :poke, :canvas(vec2(0.0, 0.0), clearing))
+  tank.hands.lift(1)
+  tank.hands.press(2, :feather, :spot(25))
+  tank.calm()
+  tank.tick()
+  expect tank.slug.nerves.firing_spots() == [25]
 }
 
 test "a twirl isn't forgotten because of a pulse that's about to die" {
@@ -132,12 +143,22 @@ test "whatever the frames, its animal is one that got the same taps on the same 
 ) {
   var tank = Tank(), twin = Slug(heading: -0.45), waiting = List<Touch>()
   var time = 0, latest: Reaction? = none
+
+  // While Calm it waits for its tick, these are the taps that came before it.
+  var earlier: List<Touch>? = none
   for _ in 0..90 { _ = twin.tick([]) }
   for step in steps {
     match step {
       :frame(length) => {
         tank.advance(F64(length) / 1024.0)
         for _ in time * 30 / 1024..(time + length) * 30 / 1024 {
+          if earlier is some(taps) and not taps.is_empty() {
+            latest = twin.tick(taps).last()
+            earlier = List<Touch>()
+            continue
+          }
+
+          if earlier.take() is not none { twin.calm() }
           for reaction in twin.tick(waiting) { latest = reaction }
           waiting.clear()
         }
@@ -151,7 +172,8 @@ test "whatever the frames, its animal is one that got the same taps on the same 
       }
       :calm => {
         tank.calm()
-        twin.calm()
+        earlier = (earlier else []) + waiting
+        waiting.clear()
       }
     }
 
