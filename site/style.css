@@ -10,8 +10,8 @@
   --food: #b6ff4d;
   --quiet: #a5c8cf;
 
-  /* The layout is in rems, and needs a window of 35.5 by 18.75 of them, or 20 by 34.375. So above 16
-     pixels, a rem follows the browser's font size only as far as the window still holds that many. */
+  /* The layout is in rems, and needs a window of 35.5 by 18.75 of them, or 20 by 34.375. So above
+     16 pixels, a rem follows the browser's font size only while the window holds that many. */
   font-size: min(100%, max(16px, min(100vw / 35.5, 100dvh / 18.75)));
 
   /* This does follow it in full. Unless something here does, Chromium misses a change of size. */

@@ -102,6 +102,6 @@ test("whichever canvas is lost, and however often, a still picture comes back", 
     }, loss % count);
 
     await page.settle();
-    assert.deepEqual(await look(page), still, `canvas ${loss % count} of ${count} didn't come back`);
+    assert.deepEqual(await look(page), still, `canvas ${loss % count} didn't come back`);
   }
 });
