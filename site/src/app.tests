@@ -1,24 +1,15 @@
-import test_tabs { BrowserTab, TestColor, becomes_true, css, open_blank_tab, open_tab, wait }
+import test_tabs { BrowserTab, TestColor, becomes_true, css, wait }
 import vectors { vec2 }
 import ./helpers {
-  clearing_of, click_at, dial, dial_color, dial_point, nerves, open_aquarium, reaction, sea,
-  untouched,
+  clearing_of, click_at, dial, dial_color, dial_point, nerves, open_page, open_paused, reaction,
+  sea, untouched, white,
 }
 import ./picture/figure { Figure }
 import ./tank { Tank }
 
 with test_tabs
 
-const white = TestColor { r: 255, g: 255, b: 255, a: 255 }
 const gold = TestColor { r: 255, g: 201, b: 77, a: 255 }
-
-fn open_paused() -> BrowserTab {
-  tab = open_blank_tab()
-  tab.set_reduced_motion(true)
-  tab.visit("/")
-  wait(100ms)
-  tab
-}
 
 // What the twirling button says, and which of the others are on.
 fn controls(tab: BrowserTab) -> (List<Text>, List<Text?>) {
@@ -28,8 +19,7 @@ fn controls(tab: BrowserTab) -> (List<Text>, List<Text?>) {
 
 test "a scarlet animal swims in the middle of blue water" {
   set_time_limit(2m)
-  tab = open_tab("/")
-  wait(100ms)
+  tab = open_page(frame_rate: 10)
   animal = tab.color_at(sea, 664.0, 410.0)
   water = tab.color_at(sea, 100.0, 400.0)
   expect animal.r > 120 and animal.r > 2 * animal.g and animal.r > 2 * animal.b
@@ -38,7 +28,7 @@ test "a scarlet animal swims in the middle of blue water" {
 
 test "the sea floor slides by as it swims" {
   set_time_limit(2m)
-  tab = open_aquarium()
+  tab = open_page()
   before = List.filled_by(8, i => tab.color_at(sea, 200.0, 100.0 + 80.0 * F64(i)))
   wait(1s)
   after = List.filled_by(8, i => tab.color_at(sea, 200.0, 100.0 + 80.0 * F64(i)))
@@ -47,7 +37,7 @@ test "the sea floor slides by as it swims" {
 
 test "hovering, a right click and a click in open water don't touch it" {
   set_time_limit(2m)
-  tab = open_aquarium()
+  tab = open_page()
   tab.point_at(sea, 704.0, 470.0)
   wait(200ms)
   tab.right_click(sea)
@@ -57,7 +47,7 @@ test "hovering, a right click and a click in open water don't touch it" {
 
 test "each tool has its own strength, and the page says where it landed" {
   set_time_limit(2m)
-  tab = open_aquarium()
+  tab = open_page()
   tab.click("Feather")
   click_at(tab, sea, 374.0, 470.0)
   expect reaction(tab)
@@ -79,7 +69,7 @@ test "each tool has its own strength, and the page says where it landed" {
 
 test "scrubbing quickly with a fingertip is rough" {
   set_time_limit(2m)
-  tab = open_aquarium()
+  tab = open_page()
   tab.point_at(sea, 424.0, 450.0)
   tab.pointer_down()
   wait(200ms)
@@ -90,12 +80,11 @@ test "scrubbing quickly with a fingertip is rough" {
 
 test "a gentle stroke from open water is still gentle when frames are slow" {
   set_time_limit(2m)
-  tab = open_tab("/")
 
   // The longer frame is more than the animal lives through at once, and has room for two touches.
   (rate, tolerance) = each((5, 15), (2, 18))
-  tab.set_frame_rate(rate)
-  wait(1s)
+  tab = open_page(frame_rate: rate)
+  wait(1s - 1s / rate)
   stride = 600.0 / F64(rate)
   tab.point_at(sea, 374.0 - stride, 470.0)
   tab.pointer_down()
@@ -109,7 +98,7 @@ test "a gentle stroke from open water is still gentle when frames are slow" {
 
 test "a touch that's interrupted stops stroking" {
   set_time_limit(2m)
-  tab = open_aquarium()
+  tab = open_page()
   tab.finger_down(sea, 694.0, 470.0)
   tab.finger_down(sea, 374.0, 470.0, finger: 2)
   wait(400ms)
@@ -121,7 +110,7 @@ test "a touch that's interrupted stops stroking" {
 
 test "a spot that's stroked turns gold and stops flinching, and the rest stays ticklish" {
   set_time_limit(2m)
-  tab = open_aquarium()
+  tab = open_page()
   expect tab.color_at(sea, 674.0, 440.0).g < 70
   tab.point_at(sea, 674.0, 440.0)
   tab.pointer_down()
@@ -135,7 +124,7 @@ test "a spot that's stroked turns gold and stops flinching, and the rest stays t
 
 test "the diagram can be stroked, and shows trust only there" {
   set_time_limit(2m)
-  tab = open_aquarium()
+  tab = open_page()
   (x, y) = dial_point(tab, 75)
   tab.point_at(dial, x, y)
   tab.pointer_down()
@@ -163,7 +152,7 @@ fn press_left_side(tab: BrowserTab) {
 
 test "a stroke that's swept far off the diagram stops touching" {
   set_time_limit(2m)
-  tab = open_aquarium()
+  tab = open_page()
   press_left_side(tab)
   wait(4s)
   expect reaction(tab) == trusting_left
@@ -181,7 +170,7 @@ fn is_being_touched(tab: BrowserTab) -> Bool {
 
 test "on every side and corner, a stroke touches only within 24 pixels of the diagram" {
   set_time_limit(2m)
-  tab = open_aquarium()
+  tab = open_page()
   if each(false, true) { tab.resize(600, 900) }
   tab.click("Feather")
   press_left_side(tab)
@@ -199,7 +188,7 @@ test "on every side and corner, a stroke touches only within 24 pixels of the di
 
 test "a stroke that slides slowly off the diagram stops, and begins again as it comes back" {
   set_time_limit(2m)
-  tab = open_aquarium()
+  tab = open_page()
   press_left_side(tab)
   (_, y) = dial_point(tab, 90)
   for step in 0..20 {
@@ -228,7 +217,7 @@ test "a stroke that slides slowly off the diagram stops, and begins again as it 
 
 test "wherever a stroke strays from the diagram, and however briefly, it comes back as gentle" {
   set_time_limit(2m)
-  tab = open_aquarium()
+  tab = open_page()
   press_left_side(tab)
   wait(200ms)
   (x, y) = dial_point(tab, 90)
@@ -248,7 +237,7 @@ test "wherever a stroke strays from the diagram, and however briefly, it comes b
 
 test "a stroke that began in the sea doesn't touch through the diagram" {
   set_time_limit(2m)
-  tab = open_aquarium()
+  tab = open_page()
   tab.point_at(sea, 100.0, 400.0)
   tab.pointer_down()
   (x, y) = dial_point(tab, 90)
@@ -259,7 +248,7 @@ test "a stroke that began in the sea doesn't touch through the diagram" {
 
 test "a second finger doesn't end the first one's stroke" {
   set_time_limit(2m)
-  tab = open_aquarium()
+  tab = open_page()
   (left, right) = (dial_point(tab, 90), dial_point(tab, 30))
   tab.finger_down(dial, left.0, left.1)
   tab.finger_down(dial, right.0, right.1, finger: 2)
@@ -271,7 +260,7 @@ test "a second finger doesn't end the first one's stroke" {
 
 test "two fingers press, move and lift separately, on either canvas" {
   set_time_limit(2m)
-  tab = open_aquarium()
+  tab = open_page()
   tab.press("1")
   places = [
     each((sea, 554.0, 210.0, "left"), (dial, 22.0, 105.0, "left")),
@@ -291,7 +280,7 @@ test "two fingers press, move and lift separately, on either canvas" {
 
 test "a click or a key doesn't end a finger's stroke" {
   set_time_limit(2m)
-  tab = open_aquarium()
+  tab = open_page()
   tab.finger_down(dial, 22.0, 105.0)
   click_at(tab, dial, 190.0, 105.0)
   tab.press("t")
@@ -301,7 +290,7 @@ test "a click or a key doesn't end a finger's stroke" {
 
 test "it can be set twirling, and calmed, even by a double click" {
   set_time_limit(2m)
-  tab = open_aquarium()
+  tab = open_page()
   expect nerves(tab) == ["Every pulse meets another.", "They cancel in pairs."]
   tab.double_click("Twirl it")
   wait(2.4s)
@@ -315,7 +304,7 @@ test "it can be set twirling, and calmed, even by a double click" {
 
 test "a twirl isn't shown as the last touch" {
   set_time_limit(2m)
-  tab = open_aquarium()
+  tab = open_page()
   tab.click("Twirl it")
   wait(4s)
   expect nerves(tab)[0] == "2 pulses are circling."
@@ -324,7 +313,7 @@ test "a twirl isn't shown as the last touch" {
 
 test "a twirl leaves the visitor's last touch on show" {
   set_time_limit(2m)
-  tab = open_aquarium()
+  tab = open_page()
   tab.press("t")
   wait(2s)
   tab.click("Twirl it")
@@ -336,7 +325,7 @@ test "a twirl leaves the visitor's last touch on show" {
 
 test "trust and discoveries outlast a change of tool, slow motion and a pause" {
   set_time_limit(2m)
-  tab = open_aquarium()
+  tab = open_page()
   press_left_side(tab)
   wait(4s)
   tab.pointer_up()
@@ -353,7 +342,7 @@ fn looks_new(tab: BrowserTab) -> Bool {
 
 test "no control brings a new animal, whichever was used before it, and a reload does" {
   set_time_limit(4m)
-  tab = open_aquarium()
+  tab = open_page()
   tab.resize(400, 700)
   press_left_side(tab)
   wait(2s)
@@ -394,7 +383,7 @@ test "no control brings a new animal, whichever was used before it, and a reload
 
 test "a discovery is announced and noted, and the hint moves on" {
   set_time_limit(2m)
-  tab = open_aquarium()
+  tab = open_page()
   expect tab.texts(css("#hint")) == ["Touch its skirt with a fingertip, and watch the pulses run."]
   expect tab.is_visible("Notes 0/9")
   click_at(tab, sea, 694.0, 470.0)
@@ -410,7 +399,7 @@ test "a discovery is announced and noted, and the hint moves on" {
 
 test "the keyboard can aim past the head, choose a tool and touch" {
   set_time_limit(2m)
-  tab = open_aquarium()
+  tab = open_page()
   for key in ["right", "left", "left", "left", "1", "t"] { tab.press(key) }
   wait(600ms)
   expect reaction(tab) == [
@@ -423,7 +412,7 @@ test "the keyboard can aim past the head, choose a tool and touch" {
 
 test "holding a key down leaves the controls as one press of it did" {
   set_time_limit(2m)
-  tab = open_aquarium()
+  tab = open_page()
   for key in ["c", "1", "2", "3", "4", "s", "p"] {
     before = controls(tab)
     tab.key_down(key)
@@ -437,7 +426,7 @@ test "holding a key down leaves the controls as one press of it did" {
 
 test "holding an arrow or T down goes on aiming or touching" {
   set_time_limit(2m)
-  tab = open_aquarium()
+  tab = open_page()
   for key in ["right", "t"] {
     tab.key_down(key)
     tab.key_repeat(key)
@@ -454,7 +443,7 @@ test "holding an arrow or T down goes on aiming or touching" {
 
 test "a pause stops its time, slow motion quarters it, and a touch ends a pause" {
   set_time_limit(2m)
-  tab = open_aquarium()
+  tab = open_page()
   tab.press("c")
   wait(1.6s)
   tab.click("Pause")
@@ -471,7 +460,7 @@ test "a pause stops its time, slow motion quarters it, and a touch ends a pause"
 
 test "slow motion doesn't make a stroke rougher" {
   set_time_limit(2m)
-  tab = open_aquarium()
+  tab = open_page()
   tab.press("s")
   tab.point_at(sea, 624.0, 450.0)
   tab.pointer_down()
@@ -502,7 +491,7 @@ test "with reduced motion it opens paused, and both pictures show the pulses whe
 
 test "the chimes are off until they're asked for, and play without a fault" {
   set_time_limit(2m)
-  tab = open_aquarium()
+  tab = open_page()
   expect tab.attribute("Chimes", "aria-pressed") == "false"
   tab.click("Chimes")
   wait(2s)
@@ -513,7 +502,7 @@ test "the chimes are off until they're asked for, and play without a fault" {
 
 test "on a phone, the panels fit and leave the animal free to be tapped" {
   set_time_limit(2m)
-  tab = open_aquarium()
+  tab = open_page()
   (width, height) = each((390, 800), (360, 660), (844, 390))
   tab.resize(width, height)
   wait(200ms)
@@ -531,7 +520,7 @@ test "on a phone, the panels fit and leave the animal free to be tapped" {
 // These sizes fall on each side of the style sheet's limits.
 test "a square window of any size is laid out as a tall one" {
   set_time_limit(2m)
-  tab = open_aquarium()
+  tab = open_page()
   parts = css("aside, #dial, #reaction, #hint, footer .glass")
   for side in [400, 500, 576, 600, 750, 800, 1250] {
     tab.resize(side, side)
@@ -546,7 +535,7 @@ test "a square window of any size is laid out as a tall one" {
 
 test "on a phone, the far side can be tapped while two discoveries are announced" {
   set_time_limit(2m)
-  tab = open_aquarium()
+  tab = open_page()
   tab.resize(360, 640)
   wait(200ms)
   tab.finger_down(sea, 200.0, 320.0)
@@ -561,7 +550,7 @@ test "on a phone, the far side can be tapped while two discoveries are announced
 
 test "on a small phone, only the controls and the diagram keep a tap from the animal" {
   set_time_limit(2m)
-  tab = open_aquarium()
+  tab = open_page()
   (width, height) = each((640, 360), (375, 550))
   tab.resize(width, height)
   tab.press("t")
@@ -581,7 +570,7 @@ type Ending = release | menu | leaving
 
 test "however the mouse stops, its stroke ends, on the animal and on the diagram" {
   set_time_limit(2m)
-  tab = open_aquarium()
+  tab = open_page()
   (target, x, y) = each((sea, 694.0, 470.0), (dial, 190.0, 105.0))
   tab.point_at(target, x, y)
   tab.pointer_down()
@@ -601,7 +590,7 @@ test "however the mouse stops, its stroke ends, on the animal and on the diagram
 
 test "letting go ends a stroke, on the animal and on the diagram" {
   set_time_limit(2m)
-  tab = open_aquarium()
+  tab = open_page()
   (target, x, y) = each((sea, 694.0, 470.0), (dial, 190.0, 105.0))
   click_at(tab, target, x, y)
   wait(1s)
@@ -610,7 +599,7 @@ test "letting go ends a stroke, on the animal and on the diagram" {
 
 test "a stroke on the diagram ends if it's interrupted, or if the visitor leaves the tab" {
   set_time_limit(2m)
-  tab = open_aquarium()
+  tab = open_page()
   tab.finger_down(dial, 190.0, 105.0)
   wait(200ms)
   if each(true, false) {
@@ -628,7 +617,7 @@ test "a stroke on the diagram ends if it's interrupted, or if the visitor leaves
 // A phone sends contextmenu for a long press, and opens no menu over a canvas.
 test "a finger that's held goes on stroking when the browser asks about a menu" {
   set_time_limit(2m)
-  tab = open_aquarium()
+  tab = open_page()
   tab.finger_down(dial, 190.0, 105.0)
   wait(200ms)
   tab.fire_event(dial, "contextmenu")
@@ -638,7 +627,7 @@ test "a finger that's held goes on stroking when the browser asks about a menu" 
 
 test "its time stands still while the tab is hidden" {
   set_time_limit(2m)
-  tab = open_aquarium()
+  tab = open_page()
   tab.press("c")
   wait(1.2s)
   tab.hide()
@@ -656,6 +645,6 @@ test "a white circle shows where the keyboard is aiming" {
   rim = at.y + 0.13 * figure.camera.scale()
   expect tab.color_at(sea, at.x, rim) != white
   for _ in 0..6 { tab.press("right") }
-  wait(50ms)
+  wait(250ms)
   expect tab.color_at(sea, at.x, rim) == white
 }

@@ -1,17 +1,18 @@
 // Calming it, as a visitor does.
-import test_tabs { BrowserTab, TestColor, becomes_true, css, open_tab, wait }
+import test_tabs { BrowserTab, becomes_true, css, wait }
 import ./animal/ring { Spot }
-import ./helpers { appetite, dial_color, nerves, press_at, reaction, sea, tally, untouched }
+import ./helpers {
+  appetite, dial_color, nerves, open_page, press_at, reaction, sea, tally, untouched, white,
+}
 
 with test_tabs
 
-const white = TestColor { r: 255, g: 255, b: 255, a: 255 }
 const at_peace = "Every pulse meets another."
 
 fn button(tab: BrowserTab) -> Text { tab.texts(css(".twirl")).join("") }
 
 fn open_twirling(time: Duration) -> BrowserTab {
-  tab = helpers.open_aquarium()
+  tab = open_page()
   tab.click("Twirl it")
   wait(time)
   expect nerves(tab)[0] == "2 pulses are circling." and button(tab) == "Calm it"
@@ -153,9 +154,8 @@ test "a finger that's held down is felt while it's calming" {
 
 test "in slow motion, a tap just before Calm it is felt, and its pulses stop with the others" {
   set_time_limit(15m)
-  tab = open_tab("/")
-  tab.set_frame_rate(20)
-  wait(200ms)
+  tab = open_page(frame_rate: 20)
+  wait(150ms)
   tab.click("Twirl it")
   wait(4s + 50ms * each(0..16))
   tab.press("s")

@@ -1,10 +1,10 @@
 // Feeding it, as a visitor does.
-import test_tabs { BrowserTab, TestColor, becomes_true, css, open_blank_tab, wait }
+import test_tabs { BrowserTab, TestColor, becomes_true, css, wait }
 import vectors { vec2 }
 import ./animal/shape { Vector }
 import ./helpers {
-  appetite, clearing_of, click_at, dial, dial_color, dial_point, nerves, open_aquarium, press_at,
-  reaction, sea, tally, untouched,
+  appetite, clearing_of, click_at, dial, dial_color, dial_point, nerves, open_page, open_paused,
+  press_at, reaction, sea, tally, untouched,
 }
 import ./picture/figure { Figure }
 import ./tank { Tank }
@@ -14,17 +14,6 @@ with test_tabs
 const lime = TestColor { r: 182, g: 255, b: 77, a: 255 }
 
 fn is_green(color: TestColor) -> Bool { color.g > 200 and color.g > color.r and color.b < 170 }
-
-// Its animal is a new Tank's until something ends the pause, and each frame then lasts 250ms.
-fn open_still(width: Int = 1280, height: Int = 800) -> BrowserTab {
-  tab = open_blank_tab()
-  tab.set_reduced_motion(true)
-  tab.resize(width, height)
-  tab.visit("/")
-  tab.set_frame_rate(4)
-  wait(250ms)
-  tab
-}
 
 // Pauses again before the next frame, so that what was dropped is drawn just where it fell.
 fn hold_still(tab: BrowserTab) {
@@ -42,7 +31,7 @@ test "a press in the sea drops a morsel under the pointer, even over the animal,
   set_time_limit(2m)
   (width, height, x, y) =
     each((1280, 800, 150.0, 600.0), (1280, 800, 694.0, 470.0), (320, 550, 130.0, 230.0))
-  tab = open_still(width: width, height: height)
+  tab = open_paused(width: width, height: height)
   expect not is_green(tab.color_at(sea, x, y)) and appetite(tab) == ""
   before = clearing_of(tab)
   tab.click("Food")
@@ -54,7 +43,7 @@ test "a press in the sea drops a morsel under the pointer, even over the animal,
 
 test "a press on the diagram drops one half a length beyond that spot of the hem" {
   set_time_limit(2m)
-  tab = open_still()
+  tab = open_paused()
   tab.click("Food")
   (x, y) = dial_point(tab, 60)
   press_at(tab, dial, x, y)
@@ -69,7 +58,7 @@ test "a press on the diagram drops one half a length beyond that spot of the hem
 
 test "it finds a morsel that's behind it, with no touch and nothing circling, and that's Supper" {
   set_time_limit(4m)
-  tab = open_aquarium()
+  tab = open_page()
   tab.click("Food")
   click_at(tab, sea, 150.0, 600.0)
   for _ in 1..200 {
@@ -86,7 +75,7 @@ test "it finds a morsel that's behind it, with no touch and nothing circling, an
 
 test "it's too startled to eat for five seconds, and a flinch while it smells puts it off its food" {
   set_time_limit(2m)
-  tab = open_aquarium()
+  tab = open_page()
   wait(800ms)
   tab.press("t")
   wait(500ms)
@@ -105,7 +94,7 @@ test "it's too startled to eat for five seconds, and a flinch while it smells pu
 
 test "a smell's pulses start in green, on the hem and the diagram, which points to the morsel" {
   set_time_limit(2m)
-  tab = open_still()
+  tab = open_paused()
   var twin = Tank()
   tab.click("Food")
   press_at(tab, sea, 760.0, 680.0)
@@ -131,7 +120,7 @@ test "a smell's pulses start in green, on the hem and the diagram, which points 
 
 test "a meal sends a glow down its back, which then fades" {
   set_time_limit(2m)
-  tab = open_still(width: 640, height: 480)
+  tab = open_paused(width: 640, height: 480)
   var twin = Tank()
   tab.click("Food")
   mouth = Figure(twin, clearing_of(tab)).project(shape.mouth)
@@ -147,7 +136,7 @@ test "a meal sends a glow down its back, which then fades" {
 
 test "a drag drops one morsel and doesn't touch it, and a sixth morsel is refused" {
   set_time_limit(2m)
-  tab = open_aquarium()
+  tab = open_page()
   tab.click("Food")
   tab.point_at(sea, 150.0, 600.0)
   tab.pointer_down()
@@ -169,7 +158,7 @@ test "a drag drops one morsel and doesn't touch it, and a sixth morsel is refuse
 
 test "each finger drops its own morsel, while one that began with a fingertip goes on stroking" {
   set_time_limit(2m)
-  tab = open_aquarium()
+  tab = open_page()
   tab.finger_down(dial, 22.0, 105.0)
   tab.press("4")
   tab.finger_down(sea, 150.0, 600.0, finger: 2)
@@ -182,7 +171,7 @@ test "each finger drops its own morsel, while one that began with a fingertip go
 
 test "it's too dizzy to eat a morsel at its mouth, until it's calmed" {
   set_time_limit(4m)
-  tab = open_still()
+  tab = open_paused()
   var twin = Tank()
   tab.click("Twirl it")
   twin.twirl()
@@ -203,7 +192,7 @@ test "it's too dizzy to eat a morsel at its mouth, until it's calmed" {
 
 test "food that's too far off dissolves after two of its minutes, and a pause doesn't count" {
   set_time_limit(5m)
-  tab = open_still(width: 2000, height: 300)
+  tab = open_paused(width: 2000, height: 300)
   tab.click("Food")
   press_at(tab, sea, 20.0, 200.0)
   expect appetite(tab) == "The food is too far off."
@@ -229,7 +218,7 @@ test "food that's too far off dissolves after two of its minutes, and a pause do
 
 test "a morsel fades before it dissolves" {
   set_time_limit(5m)
-  tab = open_still(width: 320, height: 550)
+  tab = open_paused(width: 320, height: 550)
   var twin = Tank()
   tab.click("Twirl it")
   twin.twirl()
@@ -251,7 +240,7 @@ test "a morsel fades before it dissolves" {
 
 test "holding T drops one morsel, half a length in front of the hem, and it's eaten" {
   set_time_limit(4m)
-  tab = open_aquarium()
+  tab = open_page()
   for key in ["p", "4"] { tab.press(key) }
   tab.key_down("t")
   expect tab.attribute("Pause", "aria-pressed") == "false"
@@ -268,7 +257,7 @@ test "holding T drops one morsel, half a length in front of the hem, and it's ea
 
 test "T drops its morsel in front of the hem, until the arrows aim elsewhere" {
   set_time_limit(2m)
-  tab = open_still()
+  tab = open_paused()
   (presses, x) = each((0, 1.52 + 1.59), (12, -1.66 - 1.59))
   for _ in 0..presses { tab.press("right") }
   for key in ["4", "t"] { tab.press(key) }

@@ -1,18 +1,8 @@
 // The controls, while other fingers are down.
-import test_tabs { BrowserTab, becomes_true, css, open_blank_tab, wait }
-import ./helpers { dial, dial_point, nerves, reaction, sea }
+import test_tabs { BrowserTab, becomes_true, css, wait }
+import ./helpers { dial, dial_point, nerves, open_page, reaction, sea }
 
 with test_tabs
-
-fn open_phone() -> BrowserTab {
-  tab = open_blank_tab()
-  tab.add_touch_screen()
-  tab.resize(390, 800)
-  tab.visit("/")
-  tab.set_frame_rate(5)
-  wait(200ms)
-  tab
-}
 
 fn put_finger_on(tab: BrowserTab, control: Str, finger: Int = 2) {
   box = tab.bounding_box(control)
@@ -28,7 +18,7 @@ fn is_on(tab: BrowserTab, control: Str) -> Bool { tab.attribute(control, "aria-p
 
 test "Calm it answers a second finger" {
   set_time_limit(2m)
-  tab = open_phone()
+  tab = open_page(width: 390, height: 800, has_touch_screen: true)
   tab.tap("Twirl it")
   wait(4s)
   expect nerves(tab)[0] == "2 pulses are circling."
@@ -41,7 +31,7 @@ test "Calm it answers a second finger" {
 
 test "a held finger keeps its tool while another chooses, and goes on being felt" {
   set_time_limit(2m)
-  tab = open_phone()
+  tab = open_page(width: 390, height: 800, has_touch_screen: true)
   tab.tap("Feather")
   (x, y) = dial_point(tab, 90)
   tab.finger_down(dial, x, y)
@@ -60,7 +50,7 @@ test "a held finger keeps its tool while another chooses, and goes on being felt
 
 test "a second finger that slides off Pause chooses nothing, and its tap pauses" {
   set_time_limit(2m)
-  tab = open_phone()
+  tab = open_page(width: 390, height: 800, has_touch_screen: true)
   tab.finger_down(sea, 30.0, 200.0)
   put_finger_on(tab, "Pause")
   tab.finger_move("Pause", 20.0, -130.0, finger: 2)
@@ -92,7 +82,7 @@ const tools = ["Poke", "Food", "Feather", "Fingertip"]
 
 test "every control answers a tap exactly once, whatever other fingers are doing" {
   set_time_limit(5m)
-  tab = open_phone()
+  tab = open_page(width: 390, height: 800, has_touch_screen: true)
   company = each(Company.all)
   places = [(Text(sea), 195.0, 330.0), (Text(dial), 10.0, 46.0)]
   tab.press("t")
@@ -116,7 +106,7 @@ test "every control answers a tap exactly once, whatever other fingers are doing
 
 test "the notes can be opened, unfolded and closed while a finger stays on the sea" {
   set_time_limit(2m)
-  tab = open_phone()
+  tab = open_page(width: 390, height: 800, has_touch_screen: true)
   tab.resize(390, 1200)
   tab.finger_down(sea, 30.0, 200.0)
   tap_with(tab, "Notes 0/9")
@@ -130,7 +120,7 @@ test "the notes can be opened, unfolded and closed while a finger stays on the s
 
 test "a finger that slides off a control, or is interrupted, chooses nothing" {
   set_time_limit(5m)
-  tab = open_phone()
+  tab = open_page(width: 390, height: 800, has_touch_screen: true)
   has_company = each(true, false)
   before = tab.screen()
 
@@ -157,7 +147,7 @@ test "a finger that slides off a control, or is interrupted, chooses nothing" {
 
 test "a finger that has slid from a control onto the sea doesn't hold up another's tap" {
   set_time_limit(2m)
-  tab = open_phone()
+  tab = open_page(width: 390, height: 800, has_touch_screen: true)
   put_finger_on(tab, "Poke", finger: 1)
   tab.finger_move("Poke", 20.0, -500.0)
   tap_with(tab, "Pause")

@@ -1,9 +1,11 @@
-import test_tabs { BrowserTab, TestColor, css, open_tab, wait }
+// What the page tests share.
+import test_tabs { BrowserTab, TestColor, css, open_blank_tab, wait }
 import vectors { vec2 }
 import ./picture/camera { Clearing }
 
 pub const sea = css("#sea")
 pub const dial = css("#dial")
+pub const white = TestColor { r: 255, g: 255, b: 255, a: 255 }
 pub const untouched: List<Text> = ["Last touch", "Nothing has touched it yet."]
 
 pub fn clearing_of(tab: BrowserTab) -> Clearing {
@@ -11,12 +13,37 @@ pub fn clearing_of(tab: BrowserTab) -> Clearing {
   Clearing { corner: vec2(box.x, box.y), size: vec2(box.width, box.height) }
 }
 
-// Every frame is painted in software, so there are few of them.
-pub fn open_aquarium() -> BrowserTab {
-  tab = open_tab("/")
-  tab.set_frame_rate(5)
-  wait(200ms)
+// Opens the page, and waits for a frame. Each is painted in software, so there are few of them.
+// With reduced motion it opens paused, and its animal is a new Tank's until something ends that.
+pub fn open_page(
+  width: Int = 1280,
+  height: Int = 800,
+  pixel_ratio: F64 = 1.0,
+  frame_rate: Int = 5,
+  has_touch_screen: Bool = false,
+  has_reduced_motion: Bool = false,
+) -> BrowserTab {
+  tab = open_blank_tab()
+  if has_touch_screen { tab.add_touch_screen() }
+  tab.set_reduced_motion(has_reduced_motion)
+  tab.resize(width, height, pixel_ratio: pixel_ratio)
+  tab.visit("/")
+  tab.set_frame_rate(frame_rate)
+  wait(1s / frame_rate)
   tab
+}
+
+// With fewer frames than this, the animal would fall behind.
+pub const slowest_frame_rate = 4
+
+pub fn open_paused(width: Int = 1280, height: Int = 800, pixel_ratio: F64 = 1.0) -> BrowserTab {
+  open_page(
+    width: width,
+    height: height,
+    pixel_ratio: pixel_ratio,
+    frame_rate: slowest_frame_rate,
+    has_reduced_motion: true,
+  )
 }
 
 pub fn reaction(tab: BrowserTab) -> List<Text> { tab.texts(css("#reaction h2, #reaction p")) }

@@ -1,8 +1,8 @@
 // In every window that's large enough, all of the page can be seen, and nothing covers the animal.
-import test_tabs { BoundingBox, BrowserTab, TestColor, becomes_true, css, open_blank_tab, wait }
+import test_tabs { BoundingBox, BrowserTab, TestColor, becomes_true, css, wait }
 import vectors { vec2 }
 import ./animal/shape { Vector }
-import ./helpers { clearing_of, click_at, sea }
+import ./helpers { clearing_of, click_at, open_paused, sea }
 import ./picture/camera { Camera, Clearing }
 import ./picture/figure { Figure }
 import ./tank { Tank }
@@ -12,17 +12,6 @@ with test_tabs
 const small_windows: List<(Int, Int)> = [
   (568, 300), (568, 320), (640, 360), (780, 300), (600, 580), (320, 550), (375, 550),
 ]
-
-// It's paused, until a touch or a twirl.
-fn open_window(width: Int, height: Int, pixel_ratio: F64 = 1.0) -> BrowserTab {
-  tab = open_blank_tab()
-  tab.set_reduced_motion(true)
-  tab.resize(width, height, pixel_ratio: pixel_ratio)
-  tab.visit("/")
-  tab.set_frame_rate(4)
-  wait(250ms)
-  tab
-}
 
 // `outline` has the farthest that the hem went from the focus in each direction. `shortest` is the
 // least that the animal measured from front to back, as a multiple of the camera's scale.
@@ -131,7 +120,7 @@ test "in a small window, a first touch's verdict, figures and announcement can a
   set_time_limit(4m)
   room = room_to_swim()
   for (width, height) in small_windows {
-    tab = open_window(width, height)
+    tab = open_paused(width: width, height: height)
     tab.press("t")
     wait(1s)
     expect tab.texts(css("#reaction p"))
@@ -146,7 +135,7 @@ test "in a small window, the four tools and the word on food can be read along w
   set_time_limit(4m)
   room = room_to_swim()
   for (width, height) in small_windows {
-    tab = open_window(width, height)
+    tab = open_paused(width: width, height: height)
     tab.press("t")
     wait(1s)
     for key in ["4", "t"] { tab.press(key) }
@@ -190,14 +179,14 @@ fn windows_to_try() -> List<(Int, Int)> {
 test "in any window, the title, the panels and the animal each have their own room" {
   set_time_limit(15m)
   room = room_to_swim()
-  tab = open_window(568, 300)
+  tab = open_paused(width: 568, height: 300)
   for (width, height) in windows_to_try() { expect faults(tab, room, width, height) == [] }
 }
 
 test "in any window, there's room for announcements and the longest word on food too" {
   set_time_limit(15m)
   room = room_to_swim()
-  tab = open_window(2000, 300)
+  tab = open_paused(width: 2000, height: 300)
   tab.press("4")
   click_at(tab, sea, 20.0, 200.0)
   tab.press("2")
@@ -231,7 +220,7 @@ fn expect_room_for(tab: BrowserTab, room: Room, title: Str) {
 test "the tightest windows have room for every announcement and every hint" {
   set_time_limit(15m)
   room = room_to_swim()
-  tab = open_window(320, 550)
+  tab = open_paused(width: 320, height: 550)
   tab.press("t")
   expect_room_for(tab, room, "Ticklish.")
   for _ in 0..6 { tab.press("t") }
@@ -264,7 +253,7 @@ test "the tightest windows have room for every announcement and every hint" {
 test "every control can be reached by its name, and no announcement covers the open notes" {
   set_time_limit(4m)
   (width, height) = each((568, 300), (320, 550), (470, 550))
-  tab = open_window(width, height)
+  tab = open_paused(width: width, height: height)
   tab.press("t")
   wait(1s)
   tab.click("Notes 1/9")
@@ -283,7 +272,7 @@ fn is_water(color: TestColor) -> Bool { color.r < 60 and color.g < 130 }
 
 test "in a small window, nothing covers its hem as it twirls full circle" {
   set_time_limit(4m)
-  tab = open_window(568, 320)
+  tab = open_paused(width: 568, height: 320)
   tab.click("Twirl it")
   var twin = Tank(), quarters = Set<(Bool, Bool)>()
   twin.twirl()
@@ -311,7 +300,7 @@ test "a tap lands where the animal is drawn, on any screen" {
   set_time_limit(4m)
   (width, height, ratio) =
     each((568, 320, 1.0), (320, 550, 3.0), (600, 580, 2.0), (2560, 1440, 1.0))
-  tab = open_window(width, height, pixel_ratio: ratio)
+  tab = open_paused(width: width, height: height, pixel_ratio: ratio)
   figure = Figure(Tank(), clearing_of(tab))
 
   // A new animal has a pulse at each of these spots.
