@@ -1,13 +1,11 @@
 // Feeding it, as a visitor does.
 import test_tabs { BrowserTab, TestColor, becomes_true, css, wait }
-import vectors { vec2 }
 import ./animal/shape { Vector }
 import ./helpers {
   appetite, clearing_of, click_at, dial, dial_color, dial_point, nerves, open_page, open_paused,
   press_at, reaction, sea, tally, untouched,
 }
-import ./picture/figure { Figure }
-import ./tank { Tank }
+import ./twin { Twin }
 
 with test_tabs
 
@@ -20,11 +18,6 @@ fn hold_still(tab: BrowserTab) {
   expect tab.attribute("Pause", "aria-pressed") == "false"
   tab.press("p")
   wait(250ms)
-}
-
-fn color_over(tab: BrowserTab, twin: Tank, place: Vector) -> TestColor {
-  at = Figure(twin, clearing_of(tab)).camera.project(place)
-  tab.color_at(sea, at.x, at.y)
 }
 
 test "a press in the sea drops a morsel under the pointer, even over the animal, and ends a pause" {
@@ -50,9 +43,9 @@ test "a press on the diagram drops one half a length beyond that spot of the hem
   hold_still(tab)
 
   // The flat hem is 1.66 behind the animal's middle, and a length is 3.18.
-  twin = Tank()
-  behind = twin.pose().locate(Vector { x: -1.66 - 1.59, y: 0.0, z: 0.0 })
-  expect is_green(color_over(tab, twin, Vector { ..behind, z: 0.0 }))
+  twin = Twin { tab }
+  behind = twin.tank.pose().locate(Vector { x: -1.66 - 1.59, y: 0.0, z: 0.0 })
+  expect is_green(twin.color_over(Vector { ..behind, z: 0.0 }))
   expect tally(tab) == "Eaten: 0. Dissolved: 0. In the water: 1." and reaction(tab) == untouched
 }
 
@@ -95,16 +88,12 @@ test "it's too startled to eat for five seconds, and a flinch while it smells pu
 test "a smell's pulses start in green, on the hem and the diagram, which points to the morsel" {
   set_time_limit(2m)
   tab = open_paused()
-  var twin = Tank()
-  tab.click("Food")
-  press_at(tab, sea, 760.0, 680.0)
-  place = twin.place_for_food(:canvas(vec2(760.0, 680.0), clearing_of(tab))) else panic("no place")
-  expect twin.drop(place)
-  wait(1s)
-  for _ in 0..4 { twin.advance(0.25) }
+  var twin = Twin { tab }
+  _ = twin.drop_food(760.0, 680.0)
+  twin.wait(1s)
   hold_still(tab)
-  whiff = twin.wake.flashes.last_where(it => it.cause == :smell) else panic("it smelled nothing")
-  at = Figure(twin, clearing_of(tab)).edge(F64(whiff.spot))
+  whiff = twin.tank.wake.flashes.last_where(it => it.cause == :smell) else panic("no smell")
+  at = twin.figure().edge(F64(whiff.spot))
   expect tab.color_at(sea, at.x, at.y) == lime and dial_color(tab, whiff.spot) == lime
 
   // The morsel is to its right and behind its mouth. The head's own beats aren't green.
@@ -120,17 +109,13 @@ test "a smell's pulses start in green, on the hem and the diagram, which points 
 
 test "a meal sends a glow down its back, which then fades" {
   set_time_limit(2m)
-  tab = open_paused(width: 640, height: 480)
-  var twin = Tank()
-  tab.click("Food")
-  mouth = Figure(twin, clearing_of(tab)).project(shape.mouth)
-  press_at(tab, sea, mouth.x, mouth.y)
-  expect twin.drop(twin.slug.mouth())
-  for (seconds, is_glowing) in [(1, true), (2, false)] {
-    wait(1s * seconds)
-    for _ in 0..4 * seconds { twin.advance(0.25) }
-    back = twin.pose().locate(Vector { x: 0.25, y: 0.0, z: 0.2 })
-    expect (color_over(tab, twin, back).g > 150) == is_glowing
+  var twin = Twin { tab: open_paused(width: 640, height: 480) }
+  mouth = twin.figure().project(shape.mouth)
+  _ = twin.drop_food(mouth.x, mouth.y)
+  for (time, is_glowing) in [(1s, true), (2s, false)] {
+    twin.wait(time)
+    back = twin.tank.pose().locate(Vector { x: 0.25, y: 0.0, z: 0.2 })
+    expect (twin.color_over(back).g > 150) == is_glowing
   }
 }
 
@@ -172,14 +157,11 @@ test "each finger drops its own morsel, while one that began with a fingertip go
 test "it's too dizzy to eat a morsel at its mouth, until it's calmed" {
   set_time_limit(4m)
   tab = open_paused()
-  var twin = Tank()
-  tab.click("Twirl it")
+  var twin = Twin { tab }
   twin.twirl()
-  wait(4s)
-  for _ in 0..16 { twin.advance(0.25) }
-  tab.click("Food")
-  mouth = Figure(twin, clearing_of(tab)).project(shape.mouth)
-  press_at(tab, sea, mouth.x, mouth.y)
+  twin.wait(4s)
+  mouth = twin.figure().project(shape.mouth)
+  _ = twin.drop_food(mouth.x, mouth.y)
   expect appetite(tab) == "Too dizzy to eat."
   wait(20s)
   expect nerves(tab)[0].ends_with(" circling.")
@@ -193,22 +175,21 @@ test "it's too dizzy to eat a morsel at its mouth, until it's calmed" {
 test "food that's too far off dissolves after two of its minutes, and a pause doesn't count" {
   set_time_limit(5m)
   tab = open_paused(width: 2000, height: 300)
+  var unfed = Twin { tab }
   tab.click("Food")
   press_at(tab, sea, 20.0, 200.0)
   expect appetite(tab) == "The food is too far off."
-  wait(10s)
+  unfed.wait(10s)
   tab.click("Pause")
   wait(10s)
   tab.click("Pause")
-  wait(109s)
+  unfed.wait(109s)
   expect tally(tab) == "Eaten: 0. Dissolved: 0. In the water: 1."
   expect appetite(tab) == "The food is too far off."
 
   // Its pulses are just where those of an animal with no food are.
-  var unfed = Tank()
-  for _ in 0..119 * 4 { unfed.advance(0.25) }
-  for spot in unfed.slug.nerves.firing_spots() {
-    at = Figure(unfed, clearing_of(tab)).edge(F64(spot))
+  for spot in unfed.tank.slug.nerves.firing_spots() {
+    at = unfed.figure().edge(F64(spot))
     expect tab.color_at(sea, at.x, at.y).g > 240
   }
 
@@ -219,20 +200,15 @@ test "food that's too far off dissolves after two of its minutes, and a pause do
 test "a morsel fades before it dissolves" {
   set_time_limit(5m)
   tab = open_paused(width: 320, height: 550)
-  var twin = Tank()
-  tab.click("Twirl it")
+  var twin = Twin { tab }
   twin.twirl()
-  wait(4s)
-  for _ in 0..16 { twin.advance(0.25) }
+  twin.wait(4s)
 
   // A twirling animal stays near where it is, so this stays in view.
-  tab.click("Food")
-  press_at(tab, sea, 160.0, 200.0)
-  place = twin.place_for_food(:canvas(vec2(160.0, 200.0), clearing_of(tab))) else panic("no place")
-  for (seconds, is_bright) in [(95, true), (23, false)] {
-    wait(1s * seconds)
-    for _ in 0..4 * seconds { twin.advance(0.25) }
-    expect is_green(color_over(tab, twin, place)) == is_bright
+  place = twin.drop_food(160.0, 200.0)
+  for (time, is_bright) in [(95s, true), (23s, false)] {
+    twin.wait(time)
+    expect is_green(twin.color_over(place)) == is_bright
   }
 
   expect appetite(tab) == "Too dizzy to eat."
@@ -262,7 +238,7 @@ test "T drops its morsel in front of the hem, until the arrows aim elsewhere" {
   for _ in 0..presses { tab.press("right") }
   for key in ["4", "t"] { tab.press(key) }
   hold_still(tab)
-  twin = Tank()
-  beyond = twin.pose().locate(Vector { x, y: 0.0, z: 0.0 })
-  expect is_green(color_over(tab, twin, Vector { ..beyond, z: 0.0 }))
+  twin = Twin { tab }
+  beyond = twin.tank.pose().locate(Vector { x, y: 0.0, z: 0.0 })
+  expect is_green(twin.color_over(Vector { ..beyond, z: 0.0 }))
 }

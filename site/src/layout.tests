@@ -6,6 +6,7 @@ import ./helpers { clearing_of, click_at, open_paused, sea }
 import ./picture/camera { Camera, Clearing }
 import ./picture/figure { Figure }
 import ./tank { Tank }
+import ./twin { Twin }
 
 with test_tabs
 
@@ -273,13 +274,11 @@ fn is_water(color: TestColor) -> Bool { color.r < 60 and color.g < 130 }
 test "in a small window, nothing covers its hem as it twirls full circle" {
   set_time_limit(4m)
   tab = open_paused(width: 568, height: 320)
-  tab.click("Twirl it")
-  var twin = Tank(), quarters = Set<(Bool, Bool)>()
+  var twin = Twin { tab }, quarters = Set<(Bool, Bool)>()
   twin.twirl()
   for _ in 0..60 {
-    wait(500ms)
-    for _ in 0..2 { twin.advance(0.25) }
-    figure = Figure(twin, clearing_of(tab))
+    twin.wait(500ms)
+    figure = twin.figure()
     parts = tab.bounding_boxes(css(".glass, h1, #hint, .toast"))
     for spot in 0..120 {
       at = figure.edge(F64(spot))
