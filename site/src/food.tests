@@ -1,4 +1,5 @@
 import vectors { vec3 }
+import ./animal/circling
 import ./animal/skin { Touch }
 
 // It's this far ahead of a new animal's mouth, and this far to its right. A length is 3.18.
@@ -57,8 +58,8 @@ test "startled or dizzy, it neither smells nor eats, and startled is said first"
   (is_circling, strength, interest) =
     each((false, 16, Interest.startled), (true, 5, Interest.dizzy), (true, 16, Interest.startled))
   var animal = Slug()
-  for _ in 0..30 { _ = animal.tick([]) }
-  _ = animal.tick(if is_circling { [Touch { spot: 20, strength: 5 }] } else { [] })
+  for _ in 0..circling.ticks_before_touch { _ = animal.tick([]) }
+  _ = animal.tick(if is_circling { [circling.light_touch] } else { [] })
   for _ in 0..20 { _ = animal.tick([]) }
   _ = animal.tick([Touch { spot: 75, strength }])
   expect animal.is_dizzy() == is_circling

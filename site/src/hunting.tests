@@ -4,19 +4,9 @@ import ./animal/ring { Spot }
 import ./animal/shape { Vector }
 import ./animal/skin { Skin }
 import ./hands { Tool }
-import ./tank { Tank }
+import ./tank { Tank, swim, tap }
 
 const length = 3.18
-
-fn swim(edit tank: Tank, ticks: Int) {
-  for _ in 0..ticks { tank.advance(1.0 / 30.0) }
-}
-
-fn tap(edit tank: Tank, tool: Tool, spot: Spot) {
-  tank.hands.press(1, tool, :spot(spot))
-  tank.hands.lift(1)
-  swim(edit tank, 1)
-}
 
 // The bearing is in degrees, clockwise from the way that it's facing.
 fn drop_at(edit tank: Tank, lengths: F64, bearing: Int) {
@@ -89,6 +79,7 @@ test "a morsel for a spot is half a length beyond the hem, at its depth, however
   expect (level - pose.locate(rib.root + rib.outward * (rib.length + length / 2.0))).length() < 0.2
 
   tap(edit tank, :poke, 15)
+  swim(edit tank, 1)
   for _ in 0..60 {
     swim(edit tank, 1)
     place = tank.place_for_food(:spot(spot)) else panic("there's no place")
@@ -100,7 +91,7 @@ test "a morsel for a spot is half a length beyond the hem, at its depth, however
 test "it eats a morsel at its mouth five seconds after a flinch, and no sooner" {
   var tank = Tank()
   tap(edit tank, :fingertip, 0)
-  swim(edit tank, 148)
+  swim(edit tank, 149)
   drop_at(edit tank, 0.0, 0)
   swim(edit tank, 1)
   expect tank.food.eaten == 0
@@ -113,6 +104,7 @@ test "a touch that it bears doesn't spoil its appetite" {
   drop_at(edit tank, 1.0, 0)
   swim(edit tank, 30)
   tap(edit tank, :feather, 60)
+  swim(edit tank, 1)
   expect tank.last_reaction?.flinched == false and tank.food.interest(tank.slug) == :smelling
   expect eats_within(edit tank, 40)
 }
@@ -159,14 +151,17 @@ test "Off its food takes a flinch, while it smells a morsel" {
   swim(edit tank, 60)
   drop_at(edit tank, lengths, 90)
   tap(edit tank, tool, 30)
+  swim(edit tank, 1)
   expect tank.journal.notes.has(:off_its_food) == is_found
 }
 
 test "a second flinch doesn't put it off food that it's too startled to smell" {
   var tank = Tank()
   tap(edit tank, :poke, 0)
+  swim(edit tank, 1)
   drop_at(edit tank, 1.0, 0)
   tap(edit tank, :poke, 0)
+  swim(edit tank, 1)
   expect tank.journal.notes == [:flinch]
 }
 
@@ -189,10 +184,7 @@ test "whatever is done, a morsel stays put until it's eaten by a calm animal's m
         expect tank.drop(place) == (water.size < 5)
         if water.size < 5 { water.push(place) }
       }
-      :tap(tool, spot) => {
-        tank.hands.press(1, tool, :spot(spot))
-        tank.hands.lift(1)
-      }
+      :tap(tool, spot) => tap(edit tank, tool, spot)
       :twirl => tank.twirl()
       :calm => tank.calm()
       :swim(more) => ticks += more

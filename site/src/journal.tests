@@ -1,3 +1,5 @@
+import ./animal/circling
+
 data Visit { animal: Slug = Slug(), journal: Journal = Journal() }
 
 fn Visit.watch(edit self, ticks: Int) {
@@ -38,8 +40,8 @@ test "a somersault counts once it's upright again" {
 
 test "a circling pulse is noted after a lap, and after a minute" {
   var visit = Visit {}
-  visit.watch(30)
-  visit.tick([Touch { spot: 20, strength: 5 }])
+  visit.watch(circling.ticks_before_touch)
+  visit.tick([circling.light_touch])
   visit.watch(119)
   expect visit.journal.notes.is_empty()
   visit.watch(1680)

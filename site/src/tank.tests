@@ -3,6 +3,16 @@ import ./picture/camera { Clearing }
 
 const clearing = Clearing { corner: vec2(0.0, 0.0), size: vec2(1280.0, 800.0) }
 
+// A press that's over before the next tick, which is the one that feels it.
+pub fn tap(edit tank: Tank, tool: Tool, spot: Spot) {
+  tank.hands.press(1, tool, :spot(spot))
+  tank.hands.lift(1)
+}
+
+pub fn swim(edit tank: Tank, ticks: Int) {
+  for _ in 0..ticks { tank.advance(1.0 / 30.0) }
+}
+
 test "the animal does the same at any frame rate" {
   var coarse = Tank(), fine = Tank()
   for _ in 0..8 { coarse.advance(1.0 / 4.0) }
@@ -20,7 +30,7 @@ test "the view keeps up with the animal" {
 
 test "it can be set twirling at any moment of its beat, and again just after it's calmed" {
   var tank = Tank()
-  for _ in 0..each(0..24) { tank.tick() }
+  swim(edit tank, each(0..24))
   for _ in 0..2 {
     tank.twirl()
     tank.advance(6.0)
@@ -33,18 +43,12 @@ test "it can be set twirling at any moment of its beat, and again just after it'
 
 test "calming it as soon as it twirls leaves it calm" {
   var tank = Tank()
-  for _ in 0..each(0..24) { tank.tick() }
+  swim(edit tank, each(0..24))
   tank.twirl()
   while tank.circling() is none { tank.tick() }
   tank.calm()
   tank.advance(15.0)
   expect tank.circling() is none
-}
-
-fn Tank.tap(edit self, tool: Tool, spot: Spot, ticks: Int) {
-  @hands.press(1, tool, :spot(spot))
-  @hands.lift(1)
-  for _ in 0..ticks { @tick() }
 }
 
 // Each tap has its tool, its spot, and how far it slid.
@@ -55,7 +59,7 @@ test "any taps just before Calm it are felt as ever, and leave nothing circling"
   set_time_limit(2m)
   var tank = Tank()
   tank.twirl()
-  for _ in 0..delay { tank.tick() }
+  swim(edit tank, delay)
   for (tool, spot, distance) in taps {
     tank.hands.press(1, tool, :spot(spot))
     tank.hands.move(1, :spot(spot), F64(distance) / 1000.0)
@@ -95,9 +99,11 @@ test "neither a tap on open water nor a finger that's still pressed puts off cal
 
 test "a twirl isn't forgotten because of a pulse that's about to die" {
   var tank = Tank()
-  for _ in 0..16 { tank.tick() }
-  tank.tap(:fingertip, 75, 9)
-  tank.tap(:fingertip, 56, 4)
+  swim(edit tank, 16)
+  tap(edit tank, :fingertip, 75)
+  swim(edit tank, 9)
+  tap(edit tank, :fingertip, 56)
+  swim(edit tank, 4)
   expect tank.circling() is none
   tank.twirl()
   tank.advance(6.0)
@@ -112,7 +118,8 @@ test "after any taps, a twirl that's on offer leaves a pulse circling" (
   var tank = Tank()
   for (tool, offset, ticks) in taps {
     // Taps that are close together make pulses that soon die, which the count can't tell apart.
-    tank.tap(tool, (near + offset % 24) % 120, 1 + ticks % 12)
+    tap(edit tank, tool, (near + offset % 24) % 120)
+    swim(edit tank, 1 + ticks % 12)
     if tank.circling() is not none { continue }
     var twirled = copy tank
     twirled.twirl()
@@ -128,7 +135,8 @@ test "on every tick of a twirl, the last touch is the visitor's own" (tool: Tool
   // The twirl's touches come on one of these ticks, so one of the taps shares a tick with them.
   while tank.circling() is none {
     var tapped = copy tank
-    tapped.tap(tool, spot, 1)
+    tap(edit tapped, tool, spot)
+    swim(edit tapped, 1)
     expect tapped.last_reaction?.touch == Touch { spot, strength: tool.lightest }
     tank.tick()
     expect tank.last_reaction is none
@@ -166,8 +174,7 @@ test "whatever the frames, its animal is one that got the same taps on the same 
         time += length
       }
       :tap(tool, spot) => {
-        tank.hands.press(1, tool, :spot(spot))
-        tank.hands.lift(1)
+        tap(edit tank, tool, spot)
         waiting.push(Touch { spot, strength: tool.lightest })
       }
       :calm => {
@@ -204,7 +211,7 @@ test "whatever the frames, each touch of a steady stroke is as strong as its spe
 test "between ticks, the picture is partway from the last tick's animal to this one's" {
   var tank = Tank()
   tank.hands.press(1, :poke, :spot(30))
-  for _ in 0..5 { tank.tick() }
+  swim(edit tank, 5)
   before = copy tank.slug
   tank.advance(1.25 / 30.0)
   (from, to) = (before.body.pose, tank.slug.body.pose)

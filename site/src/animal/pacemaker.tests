@@ -1,3 +1,5 @@
+import ./circling
+
 // Runs the ring with its pacemaker, and returns the ticks on which the head tried to fire.
 fn run(edit pacemaker: Pacemaker, edit nerves: Ring, ticks: Int) -> List<Int> {
   var beats = List<Int>()
@@ -12,11 +14,11 @@ fn run(edit pacemaker: Pacemaker, edit nerves: Ring, ticks: Int) -> List<Int> {
   beats
 }
 
-// A ring with one pulse to spare, which is counterclockwise for spot 20 and clockwise for 100.
+// A ring with one pulse to spare, if the spot is just behind a wake.
 fn circling_from(spot: ring.Spot) -> Ring {
   var nerves = Ring()
   nerves.excite(head)
-  for _ in 0..30 { nerves.tick() }
+  for _ in 0..circling.ticks_before_touch { nerves.tick() }
   nerves.excite(spot)
   nerves
 }
@@ -28,7 +30,8 @@ test "left alone, the head beats every 24 ticks" {
 }
 
 test "a pulse circles for three minutes, and then the head stops it and beats again" {
-  var pacemaker = Pacemaker(), nerves = circling_from(each(20, 100))
+  spot = each(circling.behind_wake, circling.behind_other_wake)
+  var pacemaker = Pacemaker(), nerves = circling_from(spot)
   expect run(edit pacemaker, edit nerves, 179 * 30).is_empty()
   expect nerves.pulses().surplus().abs() == 1
   _ = run(edit pacemaker, edit nerves, 10 * 30)

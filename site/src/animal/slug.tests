@@ -1,3 +1,4 @@
+import ./circling { just_set_circling }
 import ./ring { Spot }
 
 fn swim(edit slug: Slug, ticks: Int) {
@@ -56,10 +57,8 @@ test "a gentle touch gets a twitch, and no somersault" {
 }
 
 test "a circling pulse turns it the other way" {
-  (spot, surplus) = each((20, -1), (100, 1))
-  var slug = Slug()
-  swim(edit slug, 30)
-  _ = slug.tick([Touch { spot, strength: 5 }])
+  (spot, surplus) = each((circling.behind_wake, -1), (circling.behind_other_wake, 1))
+  var slug = just_set_circling(spot: spot)
   swim(edit slug, 600)
   expect slug.nerves.pulses().surplus() == surplus
   expect slug.body.spin.z * F64(surplus) < -0.005
@@ -162,9 +161,9 @@ test "a flinch clenches the touched side, more for a stronger touch and less wit
   for i in 1..clenches.size { expect clenches[i] > clenches[i - 1] }
 }
 
-// Taps it after each pause. The taps of 90 flinch, and those of 5 don't.
-fn tap(edit slug: Slug, taps: [(Int, Spot, Strength)]) {
-  for (pause, spot, strength) in taps {
+// Touches it after each pause. A strength of 90 causes a flinch, and 5 doesn't.
+fn touch_in_turn(edit slug: Slug, touches: [(Int, Spot, Strength)]) {
+  for (pause, spot, strength) in touches {
     swim(edit slug, pause - 1)
     _ = slug.tick([Touch { spot, strength }])
   }
@@ -173,8 +172,8 @@ fn tap(edit slug: Slug, taps: [(Int, Spot, Strength)]) {
 test "the beat that ends the head's own calming doesn't set a pulse circling again" {
   var slug = Slug()
   swim(edit slug, 90)
-  tap(edit slug, [(24, 63, 90), (24, 63, 5), (25, 62, 90), (11, 63, 90)])
-  tap(edit slug, [(11, 64, 5), (11, 62, 90), (11, 65, 5)])
+  touch_in_turn(edit slug, [(24, 63, 90), (24, 63, 5), (25, 62, 90), (11, 63, 90)])
+  touch_in_turn(edit slug, [(11, 64, 5), (11, 62, 90), (11, 65, 5)])
   swim(edit slug, 11)
   expect slug.pacemaker.circling_ticks > cell.rest_ticks
   swim(edit slug, pacemaker.patience_ticks + 900)
@@ -190,17 +189,16 @@ test "its mouth is the front tip of its body, whichever way it faces" {
 
 test "it's startled for five seconds after its latest flinch, and not by a touch that it bears" {
   var slug = Slug()
-  tap(edit slug, [(1, 0, 15)])
+  touch_in_turn(edit slug, [(1, 0, 15)])
   expect slug.has_appetite()
-  tap(edit slug, [(24, 0, 90), (48, 0, 16), (149, 0, 5)])
+  touch_in_turn(edit slug, [(24, 0, 90), (48, 0, 16), (149, 0, 5)])
   expect slug.is_startled() and not slug.has_appetite()
   swim(edit slug, 1)
   expect slug.has_appetite()
 }
 
 test "it's dizzy once a pulse has circled for longer than a rest, until it's calmed" {
-  var slug = Slug()
-  tap(edit slug, [(31, 20, 5)])
+  var slug = just_set_circling()
   swim(edit slug, 9)
   expect slug.has_appetite()
   swim(edit slug, 1)
@@ -234,8 +232,7 @@ test "a smell fires nothing for five seconds after a flinch, or while pulses cir
   expect startled.fired_by_smell is none and startled.nerves.is_ready(60)
   expect sniff_for(edit startled, 60, 149) == [] and sniff_for(edit startled, 60, 24) != []
 
-  var dizzy = Slug()
-  tap(edit dizzy, [(31, 20, 5)])
+  var dizzy = just_set_circling()
   swim(edit dizzy, 9)
 
   // This goes on until the head has lost patience and stopped the pulse.
@@ -264,8 +261,7 @@ test "wherever smells come from, they leave nothing circling and earn no trust" 
 
 // A slug with one pulse circling, which has got this many cells farther.
 fn dizzy_slug(ticks: Int) -> Slug {
-  var slug = Slug()
-  tap(edit slug, [(31, 20, 5)])
+  var slug = just_set_circling()
   swim(edit slug, 10 + ticks)
   expect slug.is_dizzy()
   slug
@@ -304,7 +300,7 @@ test "calming takes over from a head that has lost patience" {
 
   // A pulse that's set circling straight afterward gets its own three minutes.
   slug.calm()
-  tap(edit slug, [(21, 1, 5)])
+  touch_in_turn(edit slug, [(21, 1, 5)])
   swim(edit slug, 600)
   expect slug.is_dizzy() and slug.pacemaker.circling_ticks == 600
 }
