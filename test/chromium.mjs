@@ -163,7 +163,21 @@ class Page {
     }, selector);
   }
 
-  async tap(selector) {
-    await this.touch([await this.middleOf(selector)]);
+  // A selector for the one button whose name begins with these words. CSS can't match words, so
+  // this marks the button.
+  button(name) {
+    return this.run((name) => {
+      const buttons = [...document.querySelectorAll("button")].filter((button) =>
+        (button.ariaLabel ?? button.textContent).startsWith(name),
+      );
+
+      if (buttons.length !== 1) throw new Error(`${buttons.length} buttons are named "${name}"`);
+      buttons[0].dataset.name = name;
+      return `[data-name="${name}"]`;
+    }, name);
+  }
+
+  async tapButton(name) {
+    await this.touch([await this.middleOf(await this.button(name))]);
   }
 }

@@ -64,7 +64,7 @@ test("after the graphics restart, the picture is what it would have been", async
   const swimming = await look(page);
   assert.equal(swimming.clear, 0);
   assert.ok(swimming.water > 0.7 && swimming.scarlet > 0.03);
-  assert.equal(await page.text("footer .glass:last-child > button:last-of-type"), "Notes 1/9");
+  assert.equal(await page.text(await page.button("Notes")), "Notes 1/9");
 
   await page.press("p");
   const still = await look(page);

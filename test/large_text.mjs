@@ -99,7 +99,7 @@ async function growth(page, selector) {
 
 test("at 24 pixels, all of the notes' text is half as large again, and they fit", async (t) => {
   const page = await openPage(t, { width: 390, height: 800, isPhone: true });
-  await page.tap("footer .glass:last-child > button:last-of-type");
+  await page.tapButton("Notes");
   await page.run(() => (document.querySelector("details").open = true));
   for (const [width, height] of phones) {
     await page.resize(width, height);

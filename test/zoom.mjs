@@ -4,9 +4,6 @@ import assert from "node:assert/strict";
 import { test } from "node:test";
 import { becomesTrue, openPage } from "./chromium.mjs";
 
-const notes = "footer .glass:last-child > button:last-of-type";
-const poke = ".tools button:nth-child(3)";
-
 const scaleOf = (page) => page.run(() => visualViewport.scale);
 
 async function zoomTo(page, scale) {
@@ -35,14 +32,14 @@ for (const isPhone of [true, false]) {
 
   test(`on ${device}, the notes can be enlarged, and the whole page comes back`, async (t) => {
     const page = await openPage(t, { width: 390, height: 800, isPhone });
-    await page.tap(notes);
+    await page.tapButton("Notes");
     await pinch(page, [270, 130], 40, 160);
     assert.ok((await scaleOf(page)) > 1.2);
-    await page.tap("[aria-label=Close]");
+    await page.tapButton("Close");
     assert.equal(await page.text("dialog"), undefined);
     if ((await scaleOf(page)) > 1) await pinch(page, [195, 400], 300, 2);
     assert.ok(await isWholePageInView(page));
-    await page.tap(poke);
+    await page.tapButton("Poke");
     assert.equal(await page.text(".tools [aria-pressed=true]"), "Poke");
 
     await pinch(page, await page.middleOf("#clearing"), 40, 300);
@@ -55,7 +52,7 @@ for (const isPhone of [true, false]) {
 // Each of these tries to leave the page zoomed in, with the notes closed.
 const beginnings = {
   async "in the notes, as far as it goes"(page) {
-    await page.tap(notes);
+    await page.tapButton("Notes");
     await zoomTo(page, 10);
     assert.ok((await scaleOf(page)) >= 4);
     await page.press("Escape");
@@ -71,7 +68,7 @@ const beginnings = {
   },
 
   async "before a reload"(page) {
-    await page.tap(notes);
+    await page.tapButton("Notes");
     await pinch(page, [195, 200], 40, 300);
     await page.load("Page.reload");
   },
