@@ -6,7 +6,16 @@ import ./picture/camera { Clearing }
 pub const sea = css("#sea")
 pub const dial = css("#dial")
 pub const white = TestColor { r: 255, g: 255, b: 255, a: 255 }
+pub const gold = TestColor { r: 255, g: 201, b: 77, a: 255 }
+
+// What the instruments say of the last touch at first, and after a long stroke on the left side.
 pub const untouched: List<Text> = ["Last touch", "Nothing has touched it yet."]
+
+pub const trusting_left: List<Text> = [
+  "Last touch: left side",
+  "It's used to that here.",
+  "Strength 30, where it could bear 60",
+]
 
 pub fn clearing_of(tab: BrowserTab) -> Clearing {
   box = tab.bounding_box(css("#clearing"))
@@ -80,4 +89,18 @@ pub fn press_at(tab: BrowserTab, target: Str, x: F64, y: F64) {
 pub fn click_at(tab: BrowserTab, target: Str, x: F64, y: F64) {
   press_at(tab, target, x, y)
   wait(200ms)
+}
+
+// Begins a stroke on the diagram.
+pub fn press_left_side(tab: BrowserTab) {
+  (x, y) = dial_point(tab, 90)
+  tab.point_at(dial, x, y)
+  tab.pointer_down()
+}
+
+// Until a spot's trust is full, each gentle touch changes the figures.
+pub fn is_being_touched(tab: BrowserTab) -> Bool {
+  before = reaction(tab)
+  wait(200ms)
+  reaction(tab) != before
 }

@@ -2,7 +2,7 @@
 import test_tabs { BoundingBox, BrowserTab, TestColor, becomes_true, css, wait }
 import vectors { vec2 }
 import ./animal/shape { Vector }
-import ./helpers { clearing_of, click_at, open_paused, sea }
+import ./helpers { clearing_of, click_at, dial, open_page, open_paused, sea }
 import ./picture/camera { Camera, Clearing }
 import ./picture/figure { Figure }
 import ./tank { Tank }
@@ -316,4 +316,70 @@ test "a tap lands where the animal is drawn, on any screen" {
   // A small window doesn't show that heading.
   tab.resize(1280, 800)
   expect tab.is_visible("Last touch: head")
+}
+
+// These sizes fall on each side of the style sheet's limits.
+test "a square window of any size is laid out as a tall one" {
+  set_time_limit(2m)
+  tab = open_page()
+  parts = css("aside, #dial, #reaction, #hint, footer .glass")
+  for side in [400, 500, 576, 600, 750, 800, 1250] {
+    tab.resize(side, side)
+    square = tab.bounding_boxes(parts)
+    expect not tab.bounding_box(dial).overlaps(tab.bounding_box(css("#reaction")))
+    tab.resize(side - 1, side)
+    for i, box in tab.bounding_boxes(parts) {
+      expect box.y == square[i].y and (box.x - square[i].x).abs() <= 1.0
+    }
+  }
+}
+
+test "on a phone, the panels fit and leave the animal free to be tapped" {
+  set_time_limit(2m)
+  tab = open_page()
+  (width, height) = each((390, 800), (360, 660), (844, 390))
+  tab.resize(width, height)
+  wait(200ms)
+  tab.tap(sea)
+  wait(200ms)
+  expect tab.is_visible("That tickles! It flinched.")
+  boxes = tab.bounding_boxes(css(".glass, #hint"))
+  for i, box in boxes {
+    expect box.x >= 0.0 and box.x + box.width <= F64(width)
+    expect box.y >= 0.0 and box.y + box.height <= F64(height)
+    expect not boxes[..i].any(other => other.overlaps(box))
+  }
+}
+
+test "on a phone, the far side can be tapped while two discoveries are announced" {
+  set_time_limit(2m)
+  tab = open_page()
+  tab.resize(360, 640)
+  wait(200ms)
+  tab.finger_down(sea, 200.0, 320.0)
+  wait(3s)
+  tab.finger_up()
+  expect tab.is_visible("Notes 2/9") and tab.has_text(css(".toast"), "Used to you.")
+  tab.finger_down(sea, 160.0, 200.0)
+  tab.finger_up()
+  wait(200ms)
+  expect tab.is_visible("Notes 3/9") and tab.has_text(css(".toast"), "But not there.")
+}
+
+test "on a small phone, only the controls and the diagram keep a tap from the animal" {
+  set_time_limit(2m)
+  tab = open_page()
+  (width, height) = each((640, 360), (375, 550))
+  tab.resize(width, height)
+  tab.press("t")
+  wait(600ms)
+  expect tab.is_visible("That tickles! It flinched.")
+
+  // Pointing at the sea fails if something else would take the tap.
+  for box in tab.bounding_boxes(css("#reaction, .toast")) {
+    tab.point_at(sea, box.x + 20.0, box.y + 20.0)
+  }
+
+  tab.click("Dismiss")
+  expect becomes_true(1s, () => tab.count(css(".toast")) == 0)
 }

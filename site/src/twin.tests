@@ -7,7 +7,8 @@ import ./helpers { clearing_of, press_at, sea, slowest_frame_rate }
 import ./picture/figure { Figure }
 import ./tank { Tank }
 
-// `tab` has to be fresh from `open_paused`. Then the methods here act on both, and keep them in step.
+// `tab` has to be fresh from `open_paused`. Then the methods here act on both, and keep them in
+// step.
 pub data Twin { tab: BrowserTab, tank: Tank = Tank() }
 
 // The page mustn't be paused by now.
