@@ -66,6 +66,10 @@ fn pixel_at(at: Vector) -> BoundingBox {
   BoundingBox { x: at.x - 0.5, y: at.y - 0.5, width: 1.0, height: 1.0 }
 }
 
+fn window_box(width: Int, height: Int) -> BoundingBox {
+  BoundingBox { x: 0.0, y: 0.0, width: F64(width), height: F64(height) }
+}
+
 fn is_inside(box: BoundingBox, outer: BoundingBox) -> Bool {
   outer.x <= box.x
     and box.x + box.width <= outer.x + outer.width
@@ -89,7 +93,7 @@ fn misfits(boxes: [BoundingBox], outer: BoundingBox) -> List<Text> {
 // Resizes the window, and says all that's wrong with its layout.
 fn faults(tab: BrowserTab, room: Room, width: Int, height: Int) -> List<Text> {
   tab.resize(width, height)
-  whole = BoundingBox { x: 0.0, y: 0.0, width: F64(width), height: F64(height) }
+  whole = window_box(width, height)
   parts = tab.bounding_boxes(css(".glass, h1, #hint, .toast"))
   instruments = tab.bounding_boxes(css("aside, #dial, .verdict, #appetite, #reaction .detail"))
   var found = misfits(parts, whole) + misfits(instruments[1..], instruments[0])
@@ -343,12 +347,7 @@ test "on a phone, the panels fit and leave the animal free to be tapped" {
   tab.tap(sea)
   wait(200ms)
   expect tab.is_visible("That tickles! It flinched.")
-  boxes = tab.bounding_boxes(css(".glass, #hint"))
-  for i, box in boxes {
-    expect box.x >= 0.0 and box.x + box.width <= F64(width)
-    expect box.y >= 0.0 and box.y + box.height <= F64(height)
-    expect not boxes[..i].any(other => other.overlaps(box))
-  }
+  expect misfits(tab.bounding_boxes(css(".glass, #hint")), window_box(width, height)) == []
 }
 
 test "on a phone, the far side can be tapped while two discoveries are announced" {

@@ -1,58 +1,51 @@
 // What ends a stroke, and what doesn't.
 import test_tabs { wait }
-import ./helpers { click_at, dial, open_page, reaction, sea, untouched }
+import ./helpers { dial, open_page, reaction, sea, untouched }
 
 with test_tabs
 
-type Ending = release | menu | leaving
+type Pointer = mouse | finger
 
-test "however the mouse stops, its stroke ends, on the animal and on the diagram" {
-  set_time_limit(2m)
+// A click is over before the first tick, and the others come after it.
+type Ending = click | release | menu | interruption | leaving_the_tab
+
+test "however a stroke ends, it touches no more, on the animal and on the diagram" {
+  set_time_limit(5m)
   tab = open_page()
   (target, x, y) = each((sea, 694.0, 470.0), (dial, 190.0, 105.0))
-  tab.point_at(target, x, y)
-  tab.pointer_down()
-  wait(200ms)
-  match each(Ending.all) {
-    :release => tab.pointer_up()
+  (pointer, ending) = each(
+    (Pointer.mouse, Ending.click),
+    (Pointer.mouse, Ending.release),
+    (Pointer.mouse, Ending.menu),
+    (Pointer.mouse, Ending.leaving_the_tab),
+    (Pointer.finger, Ending.interruption),
+    (Pointer.finger, Ending.leaving_the_tab),
+  )
+  match pointer {
+    :mouse => {
+      tab.point_at(target, x, y)
+      tab.pointer_down()
+    }
+    :finger => tab.finger_down(target, x, y)
+  }
+
+  if ending != :click { wait(200ms) }
+  match ending {
+    :click | :release => tab.pointer_up()
     :menu => tab.fire_event(target, "contextmenu")
-    :leaving => {
+    :interruption => tab.cancel_touch()
+    :leaving_the_tab => {
       tab.hide()
       tab.show()
     }
   }
 
-  wait(1s)
-  expect reaction(tab)[2] == "Strength 30, where it could bear 15"
-}
-
-test "letting go ends a stroke, on the animal and on the diagram" {
-  set_time_limit(2m)
-  tab = open_page()
-  (target, x, y) = each((sea, 694.0, 470.0), (dial, 190.0, 105.0))
-  click_at(tab, target, x, y)
-  wait(1s)
-  expect reaction(tab)[2] == "Strength 30, where it could bear 15"
-}
-
-test "a stroke on the diagram ends if it's interrupted, or if the visitor leaves the tab" {
-  set_time_limit(2m)
-  tab = open_page()
-  tab.finger_down(dial, 190.0, 105.0)
-  wait(200ms)
-  if each(true, false) {
-    tab.cancel_touch()
-  } else {
-    tab.hide()
-    tab.show()
-  }
-
   // A second touch would have found that the spot could bear more.
-  wait(1s)
+  wait(1.2s)
   expect reaction(tab)[2] == "Strength 30, where it could bear 15"
 }
 
-test "a touch that's interrupted stops stroking" {
+test "an interruption ends every finger's stroke" {
   set_time_limit(2m)
   tab = open_page()
   tab.finger_down(sea, 694.0, 470.0)
