@@ -2,7 +2,8 @@
 import test_tabs { BrowserTab, becomes_true, css, wait }
 import ./animal/ring { Spot }
 import ./helpers {
-  appetite, dial_color, nerves, open_page, press_at, reaction, sea, tally, untouched, white,
+  appetite, dial_color, is_announced, nerves, open_page, press_at, reaction, sea, tally, untouched,
+  white,
 }
 
 with test_tabs
@@ -177,4 +178,15 @@ test "a poke that has waited through a pause is felt, and Calm it stops its puls
   expect tab.attribute("Pause", "aria-pressed") == "false"
   wait(1s)
   expect nerves(tab)[0] == at_peace and reaction(tab)[1] == "Too rough! It flinched."
+}
+
+test "a tap just before Calm it and one just after are both felt, in that order" {
+  set_time_limit(3m)
+  tab = open_twirling(4s)
+  for key in ["3", "t", "c", "1", "t"] { tab.press(key) }
+  wait(200ms)
+
+  // The announcement is the poke's doing, and the last touch is the feather's.
+  expect button(tab) == "Calming…" and is_announced(tab, "Ticklish")
+  expect reaction(tab)[1..] == ["Too light to startle it.", "Strength 5, where it could bear 15"]
 }

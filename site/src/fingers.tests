@@ -1,6 +1,6 @@
 // The controls, while other fingers are down.
 import test_tabs { BrowserTab, becomes_true, css, wait }
-import ./helpers { dial, dial_point, nerves, open_page, reaction, sea }
+import ./helpers { dial, dial_point, is_on, nerves, open_page, reaction, sea }
 
 with test_tabs
 
@@ -13,8 +13,6 @@ fn tap_with(tab: BrowserTab, control: Str, finger: Int = 2) {
   put_finger_on(tab, control, finger: finger)
   tab.finger_up(finger: finger)
 }
-
-fn is_on(tab: BrowserTab, control: Str) -> Bool { tab.attribute(control, "aria-pressed") == "true" }
 
 test "Calm it answers a second finger" {
   set_time_limit(2m)

@@ -61,6 +61,14 @@ pub fn nerves(tab: BrowserTab) -> List<Text> { tab.texts(css("#nerves p")) }
 
 pub fn appetite(tab: BrowserTab) -> Text { tab.texts(css("#appetite")).join("") }
 
+pub fn hint(tab: BrowserTab) -> Text { tab.texts(css("#hint")).join("") }
+
+pub fn is_announced(tab: BrowserTab, title: Str) -> Bool { tab.has_text(css(".toast"), "{title}.") }
+
+pub fn is_on(tab: BrowserTab, control: Str) -> Bool {
+  tab.attribute(control, "aria-pressed") == "true"
+}
+
 pub fn tally(tab: BrowserTab) -> Text {
   tab.click(css("footer button", showing: "Notes"))
   said = tab.texts(css("#tally")).join("")

@@ -1,6 +1,8 @@
 // Using the page by its keys.
 import test_tabs { BrowserTab, css, wait }
-import ./helpers { clearing_of, open_page, open_paused, reaction, sea, white }
+import ./helpers {
+  clearing_of, click_at, is_on, open_page, open_paused, reaction, sea, untouched, white,
+}
 import ./picture/figure { Figure }
 import ./tank { Tank }
 
@@ -66,4 +68,31 @@ test "holding an arrow or T down goes on aiming or touching" {
     "That tickles! It flinched.",
     "Strength 30, where it could bear 18",
   ]
+}
+
+test "a click on open water touches nothing, and puts the keyboard's aim back on the head" {
+  set_time_limit(2m)
+  tab = open_page()
+  for _ in 0..6 { tab.press("right") }
+  for key in ["1", "t"] { tab.press(key) }
+  wait(200ms)
+  expect reaction(tab)[0] == "Last touch: right side"
+  click_at(tab, sea, 150.0, 400.0)
+  expect reaction(tab)[0] == "Last touch: right side"
+  tab.press("t")
+  wait(200ms)
+  expect reaction(tab)[0] == "Last touch: head"
+}
+
+test "keys do nothing while the notes are open, and work again once they're closed" {
+  set_time_limit(2m)
+  tab = open_page()
+  tab.click("Notes 0/9")
+  for key in ["3", "t", "p"] { tab.press(key) }
+  wait(400ms)
+  tab.press("escape")
+  expect is_on(tab, "Fingertip") and not is_on(tab, "Pause") and reaction(tab) == untouched
+  wait(400ms)
+  tab.press("3")
+  expect is_on(tab, "Poke")
 }

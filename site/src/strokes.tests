@@ -202,3 +202,17 @@ test "a stroke that began in the sea doesn't touch through the diagram" {
   wait(400ms)
   expect reaction(tab) == untouched
 }
+
+test "a poke wipes out the trust that gentle taps have earned" {
+  set_time_limit(2m)
+  tab = open_page()
+  for _ in 0..16 { tab.press("t") }
+  wait(200ms)
+  expect reaction(tab)[1..] == ["It's used to that here.", "Strength 30, where it could bear 60"]
+  for key in ["3", "t"] { tab.press(key) }
+  wait(200ms)
+  expect reaction(tab)[1..] == ["Too rough! It flinched.", "Strength 90, where it could bear 60"]
+  for key in ["2", "t"] { tab.press(key) }
+  wait(200ms)
+  expect reaction(tab)[1..] == ["That tickles! It flinched.", "Strength 30, where it could bear 15"]
+}

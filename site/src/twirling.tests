@@ -1,6 +1,8 @@
-// Twirl it, as a visitor uses it.
+// Setting pulses circling, by Twirl it or by a tap.
 import test_tabs { wait }
-import ./helpers { nerves, open_page, reaction, untouched }
+import ./helpers {
+  dial, dial_point, hint, is_announced, nerves, open_page, press_at, reaction, untouched,
+}
 
 with test_tabs
 
@@ -37,4 +39,19 @@ test "a twirl leaves the visitor's last touch on show" {
   expect nerves(tab)[0].ends_with(" circling.")
   expect reaction(tab)
     == ["Last touch: head", "That tickles! It flinched.", "Strength 30, where it could bear 15"]
+}
+
+test "a feather's tap where a pulse's glow runs out leaves one circling" {
+  set_time_limit(2m)
+  tab = open_page(has_reduced_motion: true)
+  tab.click("Feather")
+
+  // A new page has a pulse at spot 17, so on the next tick spot 8 is just behind its wake.
+  (x, y) = dial_point(tab, 8)
+  press_at(tab, dial, x, y)
+  wait(5.4s)
+  expect nerves(tab) == ["1 pulse is circling.", "Counterclockwise, for 0:05"]
+  expect reaction(tab)[..2] == ["Last touch: right shoulder", "Too light to startle it."]
+  expect tab.is_visible("Calm it") and is_announced(tab, "Round and round")
+  expect hint(tab) == "Touch its skirt with a fingertip, and watch the pulses run."
 }
