@@ -251,8 +251,8 @@ fn Tank.twirling_touches(edit self) -> List<Touch> {
     return []
   }
 
-  // Until the head has finished calming, it would stop the new pulses too.
-  if not @wants_twirl or @slug.pacemaker.is_calming { return [] }
+  // A head that has lost patience would stop the new pulses too.
+  if not @wants_twirl or @slug.pacemaker.has_lost_patience { return [] }
 
   // A smell's pulses are so close together that several left circling would tip it on its side.
   var openings = @slug.nerves.clockwise_openings()

@@ -13,7 +13,8 @@ pub type Pacemaker {
   pub readonly until_beat: Int = 0,
   // How long there have been more pulses going one way than the other.
   pub readonly circling_ticks: Int = 0,
-  pub readonly is_calming: Bool = false,
+  // They've circled for too long, so it's firing to cancel them. Calm it is another matter.
+  pub readonly has_lost_patience: Bool = false,
 }
   claim @circling_ticks >= 0
 
@@ -24,10 +25,10 @@ pub fn Pacemaker.new() -> Pacemaker { Pacemaker {} }
 pub const afresh = Pacemaker { until_beat: cell.rest_ticks + 1 }
 
 // Has the head stop the circling pulses, by sending one to meet each.
-fn Pacemaker.calm(edit self) {
-  claim self == Pacemaker { ..old self, is_calming: true }
+fn Pacemaker.lose_patience(edit self) {
+  claim self == Pacemaker { ..old self, has_lost_patience: true }
 
-  @is_calming = true
+  @has_lost_patience = true
 }
 
 // Returns whether the head tries to fire on this tick. It holds its beat while pulses circle.
@@ -44,8 +45,8 @@ pub fn Pacemaker.tick(edit self, nerves: Ring) -> Bool {
   if surplus != 0 {
     @circling_ticks += 1
     @until_beat = beat_ticks
-    if @circling_ticks >= patience_ticks { @calm() }
-    return @is_calming and nerves.pulses_from(head).surplus() * surplus < 0
+    if @circling_ticks >= patience_ticks { @lose_patience() }
+    return @has_lost_patience and nerves.pulses_from(head).surplus() * surplus < 0
   }
 
   @circling_ticks = 0
@@ -54,26 +55,27 @@ pub fn Pacemaker.tick(edit self, nerves: Ring) -> Bool {
   @until_beat = beat_ticks
 
   // The count can be even for a moment when one pulse is about to die against a resting cell, so
-  // calming is only over once it has stayed even for a whole beat.
-  @is_calming = false
+  // its patience only comes back once the count has stayed even for a whole beat.
+  @has_lost_patience = false
 
   // Any other beat could go just one way, or block a pulse that's arriving, and leave one circling.
   nerves.pulses_from(head) == Pulses { clockwise: 1, counterclockwise: 1 }
 }
 
-// What the head may do in one tick. While pulses circle it holds its beat, and only fires to calm
-// them, which it begins when its patience runs out.
+// What the head may do in one tick. While pulses circle it holds its beat, and only fires to cancel
+// them, once it has lost patience.
 pub spec fn keeps_time(before: Pacemaker, after: Pacemaker, fires: Bool) -> Bool {
   if after.circling_ticks > 0 {
     after.circling_ticks == before.circling_ticks + 1
       and after.until_beat == beat_ticks
-      and after.is_calming == (before.is_calming or after.circling_ticks >= patience_ticks)
-      and (after.is_calming or not fires)
+      and after.has_lost_patience
+        == (before.has_lost_patience or after.circling_ticks >= patience_ticks)
+      and (after.has_lost_patience or not fires)
   } else if before.until_beat > 1 {
     after.until_beat == before.until_beat - 1
-      and after.is_calming == before.is_calming
+      and after.has_lost_patience == before.has_lost_patience
       and not fires
   } else {
-    after.until_beat == beat_ticks and not after.is_calming
+    after.until_beat == beat_ticks and not after.has_lost_patience
   }
 }

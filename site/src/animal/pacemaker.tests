@@ -39,24 +39,26 @@ test "a pulse circles for three minutes, and then the head stops it and beats ag
   expect run(edit pacemaker, edit nerves, 240).size == 10
 }
 
-fn calms_after(touches: [(ring.Spot, u8)]) -> Bool {
+fn cancels_all_after(touches: [(ring.Spot, u8)]) -> Bool {
   var pacemaker = Pacemaker(), nerves = Ring()
   for (spot, pause) in touches {
     _ = run(edit pacemaker, edit nerves, pause % 16)
     nerves.excite(spot, reach: 3)
   }
 
-  pacemaker.calm()
+  pacemaker.lose_patience()
   _ = run(edit pacemaker, edit nerves, 5 * ring.size)
-  nerves.pulses().surplus() == 0 and not pacemaker.is_calming
+  nerves.pulses().surplus() == 0 and not pacemaker.has_lost_patience
 }
 
-test "after any touches, calming leaves nothing circling" (touches: List<(ring.Spot, u8)>) {
-  expect calms_after(touches)
+test "after any touches, a head that loses patience leaves nothing circling" (
+  touches: List<(ring.Spot, u8)>,
+) {
+  expect cancels_all_after(touches)
 }
 
-test "calming isn't cut short by a pulse that's about to die" {
-  expect calms_after([(0, 9), (5, 8), (0, 7), (0, 3)])
+test "a pulse that's about to die doesn't bring its patience back too soon" {
+  expect cancels_all_after([(0, 9), (5, 8), (0, 7), (0, 3)])
 }
 
 test "the head skips a beat that could only go one way" {

@@ -169,7 +169,7 @@ fn touch_in_turn(edit slug: Slug, touches: [(Int, Spot, Strength)]) {
   }
 }
 
-test "the beat that ends the head's own calming doesn't set a pulse circling again" {
+test "the beat that comes as the head's patience returns doesn't set a pulse circling again" {
   var slug = Slug()
   swim(edit slug, 90)
   touch_in_turn(edit slug, [(24, 63, 90), (24, 63, 5), (25, 62, 90), (11, 63, 90)])
@@ -294,7 +294,7 @@ test "calming stops every pulse on the next tick, and the head beats on the tent
 
 test "calming takes over from a head that has lost patience" {
   var slug = dizzy_slug(0)
-  while not slug.pacemaker.is_calming { swim(edit slug, 1) }
+  while not slug.pacemaker.has_lost_patience { swim(edit slug, 1) }
   expect slug.is_dizzy() and not slug.is_calming()
   expect_fresh_start(slug)
 
