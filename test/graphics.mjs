@@ -12,6 +12,12 @@ const flags = [
   "--enable-unsafe-swiftshader",
   "--ignore-gpu-blocklist",
   "--enable-gpu-rasterization",
+
+  // These turn off multisampling. With that on, a busy Chromium doesn't always shade the same
+  // drawing alike, and the pictures here are compared exactly.
+  "--msaa_is_slow=1",
+  "--msaa_is_slow_2=1",
+  "--disable_chromium_framebuffer_multisample=1",
 ];
 
 // Returns two seconds after the browser has restored the sea's canvas.
