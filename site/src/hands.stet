@@ -34,6 +34,10 @@ spec fn Tool.allows(self, strength: Strength) -> Bool {
 // strayed from the diagram.
 pub type Aim = canvas(pixel: Point, clearing: Clearing) | spot(Spot) | astray
 
+// A hand is `pressed` until it lifts. If no tick has come by then, it stays as a `tap`, since it
+// still has to be felt. A tap that's waiting when Calm it is chosen becomes a `late_tap`.
+pub type Stage = pressed | tap | late_tap
+
 data Hand {
   id: Int,
   tool: Tool,
@@ -43,10 +47,9 @@ data Hand {
   seconds: F64 = 0.0,
   speed: F64 = 0.0,
   ticks_to_wait: Int = 0,
+  // No tick has come since it was pressed.
   is_new: Bool = true,
-  is_lifted: Bool = false,
-  // It had been lifted when Calm it was chosen.
-  is_set_aside: Bool = false,
+  stage: Stage = :pressed,
 }
 
 // One frame can run several ticks, and the later ones have nothing new to measure.
@@ -58,39 +61,27 @@ fn Hand.measure_speed(edit self) {
 }
 
 pub type Hands { down: List<Hand> = [] }
-  claim every hand in @down { hand.is_lifted or not hand.is_set_aside }
+  // A hand that has lifted is only kept until it's felt.
+  claim every hand in @down { hand.stage == :pressed or hand.is_new }
   // Only a press gives them something new to be felt.
   claim every pub method except [press] {
-    if (old self).are_idle() { @are_idle() }
+    if (old self).stages().is_empty() { @stages().is_empty() }
   }
   claim every pub method except [press] {
-    if (old self).are_set_aside() { @are_set_aside() }
+    if (old self).stages().all(it => it == :late_tap) { @stages().all(it => it == :late_tap) }
   }
 
 pub fn Hands.new() -> Hands { Hands {} }
 
-pub spec fn Hands.are_lifted(self) -> Bool {
-  every hand in @down { hand.is_lifted }
-}
+// The stage of each hand that's still to be felt.
+pub spec fn Hands.stages(self) -> [Stage] { @down.map(hand => hand.stage) }
 
-pub spec fn Hands.are_set_aside(self) -> Bool {
-  every hand in @down { hand.is_set_aside }
-}
-
-pub spec fn Hands.has_tap_aside(self) -> Bool {
-  any hand in @down { hand.is_set_aside and hand.is_new }
-}
-
-// They're the same hands, whichever are set aside.
-pub spec fn Hands.is_same_as(self, other: Hands) -> Bool {
-  @down.size == other.down.size and every i, hand in other.down {
-    identical(hand, Hand { ..@down[i], is_set_aside: hand.is_set_aside })
+// No hand has come, gone or changed, except that a tap may have become a late one.
+pub spec fn keeps_every_hand(before: Hands, after: Hands) -> Bool {
+  after.down.size == before.down.size and every i, hand in before.down {
+    identical(after.down[i], hand)
+      or (hand.stage == :tap and identical(after.down[i], Hand { ..hand, stage: :late_tap }))
   }
-}
-
-// No hand is pressed, and no tap is waiting to be felt.
-pub spec fn Hands.are_idle(self) -> Bool {
-  every hand in @down { hand.is_lifted and not hand.is_new }
 }
 
 pub fn Hands.press(edit self, id: Int, tool: Tool, aim: Aim) {
@@ -101,7 +92,7 @@ pub fn Hands.press(edit self, id: Int, tool: Tool, aim: Aim) {
 // It does nothing for a pointer that's only hovering.
 pub fn Hands.move(edit self, id: Int, aim: Aim, distance: F64) {
   for edit hand in @down {
-    if hand.id != id or hand.is_lifted { continue }
+    if hand.id != id or hand.stage != :pressed { continue }
 
     // The way out and the way back aren't part of the stroke, however far they go.
     if hand.aim is not :astray and aim is not :astray { hand.traveled += distance }
@@ -110,20 +101,27 @@ pub fn Hands.move(edit self, id: Int, aim: Aim, distance: F64) {
 }
 
 pub fn Hands.lift(edit self, id: Int) {
+  @down.retain(hand => hand.id != id or hand.is_new)
   for edit hand in @down {
-    if hand.id == id { hand.is_lifted = true }
+    if hand.id == id and hand.stage == :pressed { hand.stage = :tap }
   }
 }
 
-// Marks the taps that are over by now, to tell them from any that end later.
-pub fn Hands.set_taps_aside(edit self) {
-  for edit hand in @down { hand.is_set_aside = hand.is_lifted }
+// This tells the taps that are over by now from any that end later.
+pub fn Hands.mark_late_taps(edit self) {
+  claim keeps_every_hand(old self, self)
+  claim if not (old self).stages().has(:pressed) { @stages().all(it => it == :late_tap) }
+
+  for edit hand in @down {
+    if hand.stage == :tap { hand.stage = :late_tap }
+  }
 }
 
-pub fn Hands.take_those_aside(edit self) -> Hands {
-  aside = @down.filter(hand => hand.is_set_aside)
-  @down.retain(hand => not hand.is_set_aside)
-  Hands { down: aside }
+// Removes the late taps, and returns them.
+pub fn Hands.take_late_taps(edit self) -> Hands {
+  late = @down.filter(hand => hand.stage == :late_tap)
+  @down.retain(hand => hand.stage != :late_tap)
+  Hands { down: late }
 }
 
 // Hands move in our time, not the animal's, so a stroke feels the same at any pace or frame rate.
@@ -134,15 +132,12 @@ pub fn Hands.pass_time(edit self, seconds: F64) {
 // This tick's touches. `spot_under` says which spot of the animal is at an aim, if any.
 pub fn Hands.tick(edit self, spot_under: fn(Aim) -> Spot?) -> List<Touch> {
   // No touch comes from nowhere, and each is as gentle or as rough as its tool promises.
-  claim result.size <= (old @down).count(hand => hand.is_new or not hand.is_lifted)
+  claim result.size <= (old @down).size
   claim every touch in result {
     any hand in old @down { hand.tool.allows(touch.strength) }
   }
 
-  claim if (old self).are_idle() { result.is_empty() }
-
-  // A tap can be over before a tick comes, and it still has to be felt.
-  @down.retain(hand => hand.is_new or not hand.is_lifted)
+  claim if (old self).stages().is_empty() { result.is_empty() }
 
   var touches = List<Touch>()
   for edit hand in @down {
@@ -156,5 +151,6 @@ pub fn Hands.tick(edit self, spot_under: fn(Aim) -> Spot?) -> List<Touch> {
     hand.ticks_to_wait = hand.tool.interval
   }
 
+  @down.retain(hand => hand.stage == :pressed)
   touches
 }

@@ -72,31 +72,38 @@ pub fn Tank.circling(self) -> Circling? {
 // Starts pulses circling as a person could, by touches of a feather that are timed just right.
 pub fn Tank.twirl(edit self) { @wants_twirl = true }
 
-// Calming begins on the next tick, once any taps that are over by now have been felt.
+// Calming begins on the next tick, or on the one after if there are late taps to feel first.
 pub fn Tank.calm(edit self) {
   // Unless a hand is still pressed, nothing that came before can set a pulse circling after.
-  claim if (old @hands).are_lifted() { @is_at_peace() }
+  claim if not (old @hands).stages().has(:pressed) { @is_at_peace() }
 
   // It calls off any twirl, keeps every hand, and leaves the last touch and the discoveries alone.
   claim identical(self, Tank { ..old self, hands: @hands, wants_twirl: false, wants_calm: true })
-  claim @hands.is_same_as(old @hands)
+  claim hands.keeps_every_hand(old @hands, @hands)
 
   @wants_twirl = false
   @wants_calm = true
-  @hands.set_taps_aside()
+  @hands.mark_late_taps()
 }
 
 pub fn Tank.is_calming(self) -> Bool { @wants_calm or @slug.is_calming() }
 
-// Nothing will circle until it's touched or twirled anew.
+// Nothing will circle until it's touched or twirled anew. Either calming is about to stop the
+// pulses, and those of any late taps too, or the animal is at peace and no hand is left to touch
+// it.
 spec fn Tank.is_at_peace(self) -> Bool {
   not @wants_twirl
-    and if @wants_calm { @hands.are_set_aside() } else { @hands.are_idle() and @slug.is_at_peace() }
+    and if @wants_calm {
+      @hands.stages().all(it => it == :late_tap)
+    } else {
+      @hands.stages().is_empty() and @slug.is_at_peace()
+    }
 }
 
-// How many times it has begun calming, counting one that's about to.
+// How many times it has begun calming, counting one that's about to. Time leaves this as it is, so
+// it never calms the animal unasked, or forgets to.
 spec fn Tank.calmings(self) -> Int {
-  @events.size - @ticks + if @wants_calm { 1 } else { 0 }
+  @events.count(event => event == :calm) + if @wants_calm { 1 } else { 0 }
 }
 
 // Returns false if the water has no room for another morsel.
@@ -152,13 +159,14 @@ fn Tank.tick(edit self) {
   claim identical(@last_pose, (old @slug).body.pose)
 
   // The last touch is the latest that a hand gave, with what the animal made of it.
-  claim any Tank.take_touches(_) returned given {
-    if given.is_empty() {
-      @last_reaction == old @last_reaction
-    } else {
-      @last_reaction?.touch == given.last()
-        and any Slug.tick(_, _, _) returned felt { @last_reaction == felt.get(given.size - 1) }
-    }
+  claim any Hands.tick(_, _) returned given {
+    is_all_that_hands_gave(given)
+      and if given.is_empty() {
+        @last_reaction == old @last_reaction
+      } else {
+        @last_reaction?.touch == given.last()
+          and any Slug.tick(_, _, _) returned felt { @last_reaction == felt.get(given.size - 1) }
+      }
   }
 
   // Its peace lasts, whatever it smells.
@@ -166,18 +174,19 @@ fn Tank.tick(edit self) {
     @is_at_peace() and (@wants_calm or (@slug.nerves.surplus() == 0 and not @slug.is_dizzy()))
   }
 
-  // Calming waits for just one tick, and only for a tap that was over before it.
+  // Calming waits for just one tick, and only for a late tap.
   claim if @wants_calm {
-    old @wants_calm and (old @hands).has_tap_aside() and not @hands.has_tap_aside()
+    old @wants_calm and (old @hands).stages().has(:late_tap) and not @hands.stages().has(:late_tap)
   }
 
   claim if old @wants_calm and not @wants_calm { @slug.is_calming() and not @slug.is_dizzy() }
 
-  // Until it's asked to twirl, the only touches are the hands'.
+  // Until it's asked to twirl, no touch that a hand gives is dropped, and none is made up.
   claim if not old @wants_twirl {
     not @wants_twirl
-      and any Tank.take_touches(_) returned given {
-        any Slug.tick(_, touches, _) returned _ { touches == given }
+      and any Hands.tick(_, _) returned given {
+        is_all_that_hands_gave(given)
+          and any Slug.tick(_, touches, _) returned _ { touches == given }
       }
   }
 
@@ -189,7 +198,15 @@ fn Tank.tick(edit self) {
   claim food.is_left_of(old @food, @slug, @ticks, @food)
   claim food.has_only_dwindled(old @food, @food)
 
-  by_hand = @take_touches()
+  // Calming stops only the pulses that have already begun, so late taps get a tick to themselves.
+  var by_hand = @touches_of_late_taps()
+  if by_hand.is_empty() {
+    if @wants_calm { @begin_calming() }
+    by_hand = @touches_of_hands()
+  }
+
+  prove @calmings() == (old self).calmings()
+  prove if (old self).is_at_peace() { @is_at_peace() and (@wants_calm or by_hand.is_empty()) }
   touches = by_hand + @twirling_touches()
   smell = @food.smelled_by(@slug).map(morsel => nose.steer(@slug.body, morsel.position))
 
@@ -204,26 +221,27 @@ fn Tank.tick(edit self) {
   @wake.tick(@slug, reactions, meal)
 }
 
-// The hands' touches for this tick. Calming stops only the pulses that have already begun, so taps
-// from before Calm it get a tick to themselves first.
-fn Tank.take_touches(edit self) -> List<Touch> {
-  // No touch that a hand gives is dropped, and none is made up.
-  claim any Hands.tick(_, _) returned given { given == result }
-  claim every Hands.tick(_, _) returned given { given.is_empty() or given == result }
-  claim if (old self).is_at_peace() { @is_at_peace() and (@wants_calm or result.is_empty()) }
+// In this tick the hands gave no touches but these, whether or not they were late taps.
+spec fn is_all_that_hands_gave(touches: [Touch]) -> Bool {
+  every Hands.tick(_, _) returned given { given.is_empty() or given == touches }
+}
 
+fn Tank.touches_of_late_taps(edit self) -> List<Touch> {
+  claim if (old self).is_at_peace() {
+    @is_at_peace() and @hands.stages().is_empty() and (@wants_calm or result.is_empty())
+  }
+
+  if not @wants_calm { return [] }
+  var late = @hands.take_late_taps()
+  late.tick(aim => @spot_under(aim))
+}
+
+fn Tank.touches_of_hands(edit self) -> List<Touch> {
+  claim if (old @hands).stages().is_empty() { @hands.stages().is_empty() and result.is_empty() }
+
+  // They can't be edited in place, since finding their spots reads the whole tank.
   var reaching = @hands
-  var touches = List<Touch>()
-  if @wants_calm {
-    var earlier = reaching.take_those_aside()
-    touches = earlier.tick(aim => @spot_under(aim))
-  }
-
-  if touches.is_empty() {
-    if @wants_calm { @begin_calming() }
-    touches = reaching.tick(aim => @spot_under(aim))
-  }
-
+  touches = reaching.tick(aim => @spot_under(aim))
   @hands = reaching
   touches
 }
