@@ -65,11 +65,11 @@ pub fn Skin.feel(edit self, touch: Touch) -> Bool {
   }
 
   flinches = touch.strength > @tolerance(touch.spot)
-  @trust = List.filled_by(ring.size, spot => trust_after(touch, spot, @trust[spot]))
+  @trust = List.filled_by(ring.size, spot => trust_once_touched(touch, spot, @trust[spot]))
   flinches
 }
 
-fn trust_after(touch: Touch, spot: Spot, trust: Trust) -> Trust {
+fn trust_once_touched(touch: Touch, spot: Spot, trust: Trust) -> Trust {
   nearness = memory_reach + 1 - ring.distance(spot, touch.spot)
   if nearness <= 0 { return trust }
   if touch.strength > gentle_limit { return 0 }

@@ -8,6 +8,8 @@ import ./shape { Vector }
 import ./skin { Skin, Strength, Touch }
 import ./skirt { Skirt }
 
+part slug_rules
+
 // A flinch fires the cells this close to the touch. Any other touch fires just one.
 const startled_reach = 2
 
@@ -54,7 +56,7 @@ pub fn Slug.new(heading: F64 = 0.0) -> Slug {
 
 // Has the next tick stop every pulse.
 pub fn Slug.calm(edit self) {
-  claim @calming_ticks == 15 and @is_at_peace()
+  claim @calming_ticks == promised_calm_ticks and @is_at_peace()
 
   @calming_ticks = calm_ticks
 }
@@ -75,114 +77,43 @@ pub fn Slug.is_dizzy(self) -> Bool {
 pub fn Slug.has_appetite(self) -> Bool { not @is_startled() and not @is_dizzy() }
 
 // Lives through one tick, in which it's given these touches. `smell` is the cell that a smell
-// reaches, if there is one.
+// reaches, if there is one. Its claims go by README.md's rules, and slug_rules.stet spells them
+// out.
 pub fn Slug.tick(edit self, touches: [Touch], smell: Spot? = none) -> List<Reaction> {
-  spec is_hushed = old @calming_ticks == 15
+  // A cell rests for 9 ticks after it fires.
+  claim keeps_every_rest(old self, self)
+  claim fires_just_the_cells_reached(old self, self, result)
+  claim head_keeps_time(old self, self)
+  claim before Pacemaker.tick(_, nerves) { has_only_moved_on(old self, nerves) }
 
-  // No neighbor, beat, touch, smell or calming can cut a cell's rest short.
-  claim every spot in 0..ring.size {
-    cell.keeps_rest((old @nerves).cells[spot], @nerves.cells[spot])
-  }
-
-  // A cell fires exactly when a neighbor passes it a pulse, or when it has rested and the head's
-  // beat, a touch or a smell reaches it. On the first tick of calming, no pulse is passed on.
-  claim every spot, before in (old @nerves).cells {
-    is_passed = before == :ready and (old @nerves).has_firing_neighbor(spot) and not is_hushed
-    has_rested = before == :ready or before == :resting(1)
-    is_reached = (has_beaten() and spot == ring.head)
-      or @fired_by_smell == spot
-      or any reaction in result { reaches(reaction, spot) }
-    (@nerves.cells[spot] == :firing) == (is_passed or (has_rested and is_reached))
-  }
-
-  // A smell fires only the cell that it reaches, and only if that has rested and it has an
-  // appetite.
-  claim if @fired_by_smell is some(spot) {
-    smell == spot
-      and @nerves.is_firing(spot)
-      and @has_appetite()
-      and (old @nerves).cells[spot] is (:ready | :resting(1))
-  }
-
-  // From when it's new or calmed until it's touched, no pulse is left over to circle, whatever it
-  // smells.
-  claim if touches.is_empty() and (old self).is_at_peace() {
-    @is_at_peace() and @nerves.surplus() == 0 and @pacemaker.circling_ticks == 0
-  }
-
-  // Calming lasts 15 ticks. After the first it isn't dizzy, and only a touch has a cell firing.
+  // After Calm it, nothing circles.
+  claim stays_at_peace(old self, self, touches)
   claim @calming_ticks == max(old @calming_ticks - 1, 0)
-  claim if is_hushed { not @is_dizzy() }
-  claim if is_hushed and touches.is_empty() { @nerves.is_silent() }
+  claim calming_begins_with_a_hush(old self, self, touches)
+  claim starts_afresh_on_time(old self, self, touches, smell)
 
-  // On the tenth, unless it has been touched, the head beats and a smell fires its cell.
-  claim if touches.is_empty() and (old self).is_at_peace() and old @calming_ticks == 6 {
-    has_beaten() and @nerves.is_firing(ring.head) and (@is_startled() or @fired_by_smell == smell)
-  }
-
-  // The head keeps its time, and goes by the ring as it is once the pulses have moved on.
-  spec head_before = if is_hushed { pacemaker.afresh } else { old @pacemaker }
-  claim pacemaker.keeps_time(head_before, @pacemaker, has_beaten())
-  claim before Pacemaker.tick(_, nerves) {
-    every spot, before in (old @nerves).cells {
-      nerves.cells[spot] == before.next((old @nerves).has_firing_neighbor(spot) and not is_hushed)
-    }
-  }
-
-  // Each flinch clenches the skirt where it was touched, and nothing else does.
+  // A flinch depends on the touch's strength and that spot's history.
+  claim feels_every_touch(self, touches, result)
+  claim flinches_just_when_too_strong(result)
+  claim judges_each_by_its_spot(old self, touches, result)
+  claim is_never_numb_or_jumpy(result)
+  claim stays_ticklish_elsewhere(old self, touches, result)
+  claim remembers_each_touch(old self, self, touches)
+  claim only_forgets_where_untouched(old self, self, touches)
   claim Skirt.flinch.calls.size == result.count(reaction => reaction.flinched)
   claim before Skirt.flinch(_, center) {
     last Skin.feel(_, touch) returned true and center == touch.spot
   }
 
-  // The skirt moves on from where it was, by one tick of the cells that are now firing.
-  claim identical(@skirt.last_curls, (old @skirt).curls)
-  claim any Skirt.tick(skirt, nerves) returned _ { identical(skirt, @skirt) and nerves == @nerves }
-
-  // The body is moved by the skirt's pushes, and by nothing else.
-  claim identical(@body, (old @body).after(@skirt.pushes((old @body).pose.skyward())))
+  // All swimming comes from the skirt's motion.
+  claim skirt_follows_the_nerves(old self, self)
+  claim is_moved_only_by_its_skirt(old self, self)
   claim if @skirt.is_still() and (old @body).is_at_rest() { identical(@body, old @body) }
   claim if @skirt.curls == (old @skirt).curls { identical(@body, (old @body).after([])) }
 
-  // Every spot forgets a little, and then remembers each touch in turn.
-  claim every spot in 0..ring.size { @skin.trust[spot] == trust_after(old @skin, spot, touches) }
-
-  // A spot that no touch comes near only forgets.
-  claim every spot, before in (old @skin).trust {
-    if touches.all(touch => ring.distance(spot, touch.spot) > skin.memory_reach) {
-      @skin.trust[spot] == max(before - 1, 0)
-    }
-  }
-
-  // Every touch is felt, and leaves its cell firing unless that was resting.
-  claim result.map(reaction => reaction.touch) == touches
-  claim every touch in touches { not @nerves.is_ready(touch.spot) }
-  claim every reaction in result {
-    reaction.flinched == (reaction.touch.strength > reaction.tolerance)
-  }
-
-  // A touch is judged by its own spot's trust, as the touches before it have left that.
-  claim every i, reaction in result {
-    reaction.tolerance == skin.tolerance_for(trust_after(old @skin, touches[i].spot, touches[..i]))
-  }
-
-  // Whatever its history, it's never numb to a rough touch, and never startled by the faintest.
-  claim every reaction in result {
-    skin.ticklish_limit <= reaction.tolerance <= skin.gentle_limit
-  }
-
-  // Stroking elsewhere leaves a spot with no history as ticklish as ever.
-  claim every i, reaction in result {
-    spot = reaction.touch.spot
-    if (old @skin).trust[spot] == 0
-        and touches[..i].all(touch => ring.distance(spot, touch.spot) > skin.memory_reach) {
-      reaction.tolerance == skin.ticklish_limit
-    }
-  }
-
-  // Any flinch startles it for five seconds, and nothing else does.
-  claim @startled_ticks
-    == if result.any(reaction => reaction.flinched) { 150 } else { max(old @startled_ticks - 1, 0) }
+  // It finds food by its own nerves, unless it's startled or dizzy.
+  claim smell_fires_only_its_cell(old self, self, smell)
+  claim is_startled_just_by_flinches(old self, self, result)
 
   if @calming_ticks == calm_ticks {
     @nerves.hush()
@@ -208,7 +139,7 @@ pub fn Slug.tick(edit self, touches: [Touch], smell: Spot? = none) -> List<React
 
     invariant if done == 0 { identical(@nerves, untouched) }
     invariant every spot in 0..ring.size {
-      @skin.trust[spot] == trust_after(old @skin, spot, touches[..done])
+      @skin.trust[spot] == trust_partway(old @skin, spot, touches[..done])
     }
 
     reactions.push(@feel(touch))
@@ -252,7 +183,7 @@ fn Slug.sniff(edit self, smell: Spot?) {
   // It touches nothing but the nerves, and does fire its cell whenever it may.
   claim identical(self, Slug { ..old self, nerves: @nerves, fired_by_smell: @fired_by_smell })
   claim if smell is some(spot) and (old self).has_appetite() and (old @nerves).is_quiet_at(spot) {
-    @fired_by_smell == spot or @calming_ticks > 5
+    @fired_by_smell == spot or @ticks_calmed() < promised_first_beat
   }
 
   @fired_by_smell = none
@@ -267,31 +198,6 @@ fn Slug.sniff(edit self, smell: Spot?) {
 fn Slug.has_room_at(self, spot: Spot) -> Bool {
   if @calming_ticks > fresh_start { return false }
   @nerves.is_quiet_at(spot) or (@calming_ticks == fresh_start and @nerves.is_rested())
-}
-
-// Nothing will circle unless it's touched. Either its pulses are about to stop, or they have and
-// every rest will be over by the fresh start, or all that it has will cancel.
-pub spec fn Slug.is_at_peace(self) -> Bool {
-  wait = @calming_ticks - fresh_start
-  if @calming_ticks == calm_ticks {
-    true
-  } else if wait > 0 {
-    @nerves.is_ready_within(wait) and @pacemaker.until_beat == wait
-  } else {
-    @nerves.is_settled() and @nerves.surplus() == 0
-  }
-}
-
-// A spot's trust partway through a tick, once it has felt these touches.
-spec fn trust_after(before: Skin, spot: Spot, touches: [Touch]) -> Int {
-  skin.remembering_all(max(before.trust[spot] - 1, 0), spot, touches)
-}
-
-spec fn has_beaten() -> Bool { Pacemaker.tick returned true }
-
-spec fn reaches(reaction: Reaction, spot: Spot) -> Bool {
-  spot == reaction.touch.spot
-    or (reaction.flinched and ring.distance(spot, reaction.touch.spot) <= startled_reach)
 }
 
 // A touch that's barely too strong gets a twitch, and one that's far too strong gets a full curl.
