@@ -45,7 +45,7 @@ fn aim_of(event: PointerEvent) -> Aim {
   half = vec2(event.width, event.height) / 2.0
   offset = vec2(event.x, event.y) - half
   outside = (offset.abs() - half).max(vec2(0.0, 0.0)).length()
-  if outside <= leeway { :spot(dial.spot_toward(offset)) } else { :astray }
+  if outside <= leeway { :spot(dial.spot_at(offset)) } else { :astray }
 }
 
 fn distance_moved(event: PointerEvent) -> F64 {

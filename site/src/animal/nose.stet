@@ -1,6 +1,5 @@
 // Which cell a smell fires. Ripples run away from where they start, and so draw the animal that
 // way.
-import math { tau }
 import ./body { Body, Pose }
 import ./ring { Spot }
 import ./shape { Vector }
@@ -14,20 +13,16 @@ const foresight_ticks = 20.0
 // Which way a place lies from the mouth, as a spot of the ring.
 pub fn bearing(pose: Pose, place: Vector) -> Spot {
   way = from_mouth(pose, place)
-  spot_toward(way.x, way.y)
+  ring.spot_toward(way.x, way.y)
 }
 
 // The cell whose pulses will bring the mouth to a place.
 pub fn steer(body: Body, place: Vector) -> Spot {
   way = from_mouth(body.pose, place - body.velocity * foresight_ticks)
-  spot_toward(way.x, way.y * sideways_emphasis)
+  ring.spot_toward(way.x, way.y * sideways_emphasis)
 }
 
 // The result is in the animal's own axes.
 fn from_mouth(pose: Pose, place: Vector) -> Vector {
   pose.attitude.inverse().rotate(place - pose.position) - shape.mouth
-}
-
-fn spot_toward(ahead: F64, aside: F64) -> Spot {
-  (aside.atan2(ahead) / tau * F64(ring.size)).round().to_int_clamped().floor_mod(ring.size)
 }

@@ -1,5 +1,6 @@
 // The ring of nerve cells that runs round the skirt. Its spots are numbered clockwise from the
 // head, as seen from above.
+import math { tau }
 import ./cell { Cell }
 
 part proofs/ring
@@ -29,6 +30,11 @@ pub fn distance(a: Spot, b: Spot) -> Int {
   claim (a + result) % size == b or (b + result) % size == a
 
   min((a - b).abs(), size - (a - b).abs())
+}
+
+// The spot that lies in this direction from the ring's middle. `aside` is to the animal's right.
+pub fn spot_toward(ahead: F64, aside: F64) -> Spot {
+  (aside.atan2(ahead) / tau * F64(size)).round().to_int_clamped().floor_mod(size)
 }
 
 pub type Ring { pub readonly cells: List<Cell> }

@@ -20,14 +20,11 @@ fn direction(spot: Spot) -> Point {
   vec2(angle.sin(), -angle.cos())
 }
 
-// The spot that lies in this direction from the dial's middle.
-pub fn spot_toward(offset: Point) -> Spot {
-  turns = offset.x.atan2(-offset.y) / tau
-  (turns * F64(ring.size)).round().to_int_clamped().floor_mod(ring.size)
-}
+// The spot for a point that's this far from the dial's middle. Ahead is up.
+pub fn spot_at(offset: Point) -> Spot { ring.spot_toward(-offset.y, offset.x) }
 
 test "each cell is touched where it's drawn" {
-  for spot in 0..ring.size { expect spot_toward(direction(spot)) == spot }
+  for spot in 0..ring.size { expect spot_at(direction(spot)) == spot }
 }
 
 pub fn paint(pen: CanvasRenderingContext2D, tank: Tank) {
