@@ -4,6 +4,6 @@ stet 56 sha384:658c0ceddce032c2ec93ad0d6c2df790ca35b82e3f3ce2910de0543e517042ed5
 limits site
   may connect to self
   // It clicks a control for a finger that the browser ignores.
-  only site/src/fingers may use browser.Navigation
+  only site/src/input/control_taps may use browser.Navigation
 
 ui site/

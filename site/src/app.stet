@@ -3,13 +3,13 @@ import widgets/tooltips
 import ./aquarium
 import ./dock { Dock }
 import ./field_notes { Hint }
-import ./fingers
-import ./keys
+import ./input/control_taps
+import ./input/keys
+import ./input/zoom
 import ./nerve_panel { NervePanel }
 import ./readout { Readout }
 import ./stage { Stage }
 import ./tank { Tank }
-import ./zoom
 
 // Only a reload brings a new animal.
 claim never uses Tank.new except [aquarium.tank_on_loading]
@@ -20,7 +20,7 @@ view Page() {
     class.zoomed={zoom.is_zoomed}
     on.keydown={keys.press(event)}
     on.contextmenu={aquarium.lift_mouse()}
-    on.mount={fingers.listen()}
+    on.mount={control_taps.listen()}
   >
     <Stage/>
     <header><h1>"The Ruffled Sea Slug"</h1><Hint/></header>

@@ -6,8 +6,8 @@ import ./animal/cell
 import ./animal/pacemaker
 import ./animal/ring
 import ./aquarium
+import ./input/keys { KeyList }
 import ./journal { Note }
-import ./keys { KeyList }
 import ./words
 
 live found = aquarium.tank.journal.notes

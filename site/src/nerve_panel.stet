@@ -1,8 +1,9 @@
 // The diagram of the nerve ring, which can be touched just as the animal can.
 import browser
 import vectors { vec2 }
-import ./aquarium { hand_of }
+import ./aquarium
 import ./hands { Aim }
+import ./input/touch_canvas { TouchCanvas }
 import ./picture/dial
 import ./words
 
@@ -18,18 +19,15 @@ pub view NervePanel() {
   live interest = aquarium.tank.food.interest(aquarium.tank.slug)
 
   <section id="nerves" aria-label="The nerve ring">
-    <canvas
+    <TouchCanvas
       id="dial"
       width="440"
       height="440"
-      role="img"
       aria-label="A diagram of the nerve ring, with the head at the top"
-      on.pointerdown={if event.button == 0 { aquarium.press(hand_of(event), aim_of(event)) }}
-      on.pointermove={aquarium.move(hand_of(event), aim_of(event), distance_moved(event))}
-      on.pointerup={aquarium.lift(hand_of(event))}
-      on.pointercancel={aquarium.lift(hand_of(event))}
+      aim_of={aim_of}
+      distance_moved={distance_moved}
       on.mount={await animate(element)}
-    ></canvas>
+    />
     <div>
       <h2>"Nerve ring, head at top"</h2>
       <p class="verdict">{@summary}</p>

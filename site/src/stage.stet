@@ -3,8 +3,9 @@ import browser
 import page
 import vectors { vec2 }
 import ./animal/shape
-import ./aquarium { hand_of }
+import ./aquarium
 import ./hands { Aim }
+import ./input/touch_canvas { TouchCanvas }
 import ./picture/camera { Camera, Clearing }
 import ./picture/scene { Painter }
 
@@ -12,16 +13,13 @@ import ./picture/scene { Painter }
 const most_pixels = 3_000_000.0
 
 pub view Stage() {
-  <canvas
+  <TouchCanvas
     id="sea"
-    role="img"
     aria-label="A scarlet sea slug, swimming"
-    on.pointerdown={if event.button == 0 { aquarium.press(hand_of(event), aim_of(event)) }}
-    on.pointermove={aquarium.move(hand_of(event), aim_of(event), distance_moved(event))}
-    on.pointerup={aquarium.lift(hand_of(event))}
-    on.pointercancel={aquarium.lift(hand_of(event))}
+    aim_of={aim_of}
+    distance_moved={distance_moved}
     on.mount={await animate(element)}
-  ></canvas>
+  />
   <div id="clearing"></div>
 }
 
@@ -34,7 +32,6 @@ fn measure_clearing(ratio: F64 = 1.0) -> Clearing {
 
 fn aim_of(event: PointerEvent) -> Aim { :canvas(vec2(event.x, event.y), measure_clearing()) }
 
-// It's in the sea's units, so that a stroke feels the same on any screen.
 fn distance_moved(event: PointerEvent) -> F64 {
   lens = Camera { focus: shape.zero, clearing: measure_clearing() }
   event.dx.hypot(event.dy) / lens.scale()

@@ -1,6 +1,6 @@
 // The controls, while other fingers are down.
 import test_tabs { BrowserTab, becomes_true, css, wait }
-import ./helpers { dial, dial_point, is_on, nerves, open_page, reaction, sea }
+import ../helpers { dial, dial_point, is_on, nerves, open_page, reaction, sea }
 
 with test_tabs
 

@@ -1,6 +1,6 @@
 // The keyboard's way to do everything.
 import widgets/shortcuts { Command }
-import ./aquarium { Choice }
+import ../aquarium { Choice }
 
 type Action = aim(Int) | touch | pick(Choice) | twirl | slow | pause
 

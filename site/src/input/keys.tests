@@ -1,10 +1,10 @@
 // Using the page by its keys.
 import test_tabs { BrowserTab, css, wait }
-import ./helpers {
+import ../helpers {
   clearing_of, click_at, is_on, open_page, open_paused, reaction, sea, untouched, white,
 }
-import ./picture/figure { Figure }
-import ./tank { Tank }
+import ../picture/figure { Figure }
+import ../tank { Tank }
 
 with test_tabs
 
