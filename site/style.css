@@ -62,7 +62,6 @@ main {
   width: 100%;
   height: 100%;
   cursor: pointer;
-  touch-action: none;
   -webkit-tap-highlight-color: transparent;
 }
 
@@ -129,11 +128,7 @@ aside h2 {
   margin-bottom: 0.4rem;
   cursor: pointer;
   pointer-events: auto;
-  touch-action: none;
 }
-
-/* Some browsers zoom whatever the page's limit. Then fingers have to be able to undo it. */
-.zoomed :is(#sea, #dial) { touch-action: manipulation }
 
 #reaction {
   padding-top: 0.9rem;

@@ -17,11 +17,11 @@ claim never uses Tank.new except [aquarium.tank_on_loading]
 view Page() {
   <main
     class="dark"
-    class.zoomed={zoom.is_zoomed}
     on.keydown={keys.press(event)}
     on.contextmenu={aquarium.lift_mouse()}
     on.mount={control_taps.listen()}
   >
+    <zoom.Viewport/>
     <Stage/>
     <header><h1>"The Ruffled Sea Slug"</h1><Hint/></header>
     <aside class="glass"><NervePanel/><Readout/></aside>

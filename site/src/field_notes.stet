@@ -7,6 +7,7 @@ import ./animal/pacemaker
 import ./animal/ring
 import ./aquarium
 import ./input/keys { KeyList }
+import ./input/zoom
 import ./journal { Note }
 import ./words
 
@@ -34,24 +35,18 @@ pub view Hint() {
 pub view FieldNotes() {
   var is_open = false
 
-  // A phone zooms only while the notes are open, so closing them brings back the whole page.
-  var most_zoom = 1
-
   fn open() {
-    @most_zoom = 5
+    zoom.allow()
     @is_open = true
   }
 
   action close() {
     skip if running
 
-    // Chromium heeds a lower limit only when the layout next changes, so that has to come second.
-    @most_zoom = 1
-    await next_draw()
+    await zoom.forbid()
     @is_open = false
   }
 
-  <meta name="viewport" content="width=device-width, initial-scale=1, maximum-scale={@most_zoom}"/>
   <button on.click={open()}>
     <Icon name={icons.notebook_pen}/>
     "Notes {@found.size}/{Note.all.size}"

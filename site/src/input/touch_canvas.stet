@@ -1,6 +1,7 @@
 // A canvas on which the mouse, a pen or any finger can press and stroke.
 import ../aquarium { hand_of }
 import ../hands { Aim }
+import ./zoom
 
 // `distance_moved` is in the sea's units, so that a stroke feels the same on any screen.
 pub view TouchCanvas(
@@ -10,6 +11,7 @@ pub view TouchCanvas(
 ) {
   <canvas
     role="img"
+    style.touch-action={if zoom.is_zoomed { "manipulation" } else { "none" }}
     on.pointerdown={if event.button == 0 { aquarium.press(hand_of(event), aim_of(event)) }}
     on.pointermove={aquarium.move(hand_of(event), aim_of(event), distance_moved(event))}
     on.pointerup={aquarium.lift(hand_of(event))}
