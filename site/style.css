@@ -1,6 +1,22 @@
+/* Each part of the page has a section here: the window, the grid, the title and the hint, the
+   instruments, the controls, the announcements and the notes. A section gives its part's look in a
+   large window first, and then all that changes in a smaller one, where a later block wins.
+
+   Several sections ask about these windows:
+   - narrow: under 80rem wide
+   - short: up to 36rem high
+   - small: short, or up to 46rem wide
+   - squarish: at most half as wide again as it's high, which includes every tall window
+   - tall: at least as high as it's wide
+
+   The limits were found by trying windows. If you move one, move the sizes on each side of it in
+   src/layout.tests too. */
+
 @import "stet/look";
 
 @palette { color: #1f9bb0 }
+
+/* ===== The window ===== */
 
 :root {
   --font-heading: "Iowan Old Style", "Palatino Linotype", Palatino, Georgia, serif;
@@ -39,6 +55,8 @@ body {
   font-size: medium;
 }
 
+/* ===== The grid ===== */
+
 /* Each part has its own cell of this grid, and the animal is drawn to fit the clearing. */
 main {
   --title-width: 13.75rem;
@@ -72,6 +90,43 @@ main {
   pointer-events: none;
 }
 
+.glass {
+  border: 1px solid #9be3ee24;
+  border-radius: 1.25rem;
+  background: #041827c4;
+}
+
+/* Narrow */
+@container (width < 80rem) {
+  main { --title-width: min(23vw, 19rem) }
+}
+
+/* Squarish. With no room beside the animal, the title and the hint lie in a strip above it. */
+@container (max-aspect-ratio: 3/2) {
+  main {
+    --title-width: 0px;
+    grid-template:
+      "title panel" minmax(3.1rem, auto)
+      "clearing panel" minmax(0, 1fr)
+      "dock dock" auto
+      / minmax(0, 1fr) auto;
+  }
+}
+
+/* Tall. The instruments lie in a strip above the controls. */
+@container (orientation: portrait) {
+  main {
+    grid-template:
+      "title" minmax(3.1rem, auto)
+      "clearing" minmax(0, 1fr)
+      "panel" auto
+      "dock" auto
+      / minmax(0, 1fr);
+  }
+}
+
+/* ===== The title and the hint ===== */
+
 /* It juts into a corner of the clearing, which the animal can't reach. */
 main > header {
   grid-area: title;
@@ -95,13 +150,46 @@ h1 {
   line-height: 1.45;
 }
 
-.glass {
-  border: 1px solid #9be3ee24;
-  border-radius: 1.25rem;
-  background: #041827c4;
+/* Narrow */
+@container (width < 80rem) {
+  main > header { width: auto }
 }
 
-/* The instruments */
+/* Small */
+@container (max-width: 46rem) or (max-height: 36rem) {
+  main > header { margin: 0.6rem 0 0 0.75rem }
+
+  h1 { font-size: 1.25rem }
+
+  #hint {
+    font-size: 0.85rem;
+    line-height: 1.3;
+  }
+}
+
+/* Squarish */
+@container (max-aspect-ratio: 3/2) {
+  main > header {
+    display: flex;
+    flex-wrap: wrap;
+    gap: 0 1rem;
+    width: auto;
+    margin-right: 0.75rem;
+  }
+
+  h1 { margin: 0 }
+
+  /* It keeps its height from one hint to the next, so that the animal holds still. */
+  #hint {
+    flex: 15rem;
+    align-content: center;
+    max-width: none;
+    min-height: 2lh;
+    margin: 0;
+  }
+}
+
+/* ===== The instruments ===== */
 
 aside {
   grid-area: panel;
@@ -145,9 +233,10 @@ aside p { margin: 0.2rem 0 0 }
   font-variant-numeric: tabular-nums;
 }
 
-#appetite { font: italic 0.95rem/1.25 var(--font-heading) }
-
-#appetite, #tally { color: var(--food) }
+#appetite {
+  color: var(--food);
+  font: italic 0.95rem/1.25 var(--font-heading);
+}
 
 .gauge {
   position: relative;
@@ -177,7 +266,120 @@ aside p { margin: 0.2rem 0 0 }
 
 .gauge .flinched { background: var(--flinch) }
 
-/* The controls */
+/* Narrow */
+@container (width < 80rem) {
+  aside {
+    /* The animal needs a clearing this wide to measure half of the window's height. */
+    width: min(12.5rem, 100vw - var(--title-width) - 74vh - 0.75rem);
+    margin-right: 0.75rem;
+    padding: 0.75rem;
+  }
+
+  .verdict { font-size: 0.95rem }
+}
+
+/* Small */
+@container (max-width: 46rem) or (max-height: 36rem) {
+  aside { margin: 0.4rem 0.4rem 0 0 }
+}
+
+/* Tall or short. There's no room for the headings. */
+@container (orientation: portrait) or (max-height: 36rem) {
+  aside h2, #nerves .detail { display: none }
+
+  #reaction {
+    min-height: 4.4rem;
+    padding-top: 0.2rem;
+  }
+
+  .verdict { font-size: 0.95rem }
+}
+
+/* Short and not tall */
+@container (max-height: 36rem) and (orientation: landscape) {
+  aside {
+    gap: 0.3rem;
+    padding: 0.4rem 0.6rem;
+  }
+
+  #dial {
+    width: min(7.5rem, 28vh);
+    margin: auto;
+  }
+}
+
+/* Tall. The diagram stands beside the words. */
+@container (orientation: portrait) {
+  aside {
+    grid-template-columns: min(5.75rem, 13vh, 100vw - 15.5rem) 1fr;
+    gap: 0.15rem 0.5rem;
+    align-items: center;
+    width: min(26rem, 100vw - 0.75rem);
+    margin: 0 auto 0.25rem;
+    padding: 0.25rem 0.6rem 0.25rem 0.25rem;
+  }
+
+  aside p {
+    margin: 0;
+    line-height: 1.25;
+  }
+
+  #nerves { display: contents }
+
+  #dial {
+    grid-row: span 2;
+    margin: 0;
+  }
+
+  /* It keeps its line when there's no food, so that dropping some doesn't shift the sea. */
+  #appetite { min-height: 1.2rem }
+
+  #reaction { min-height: 3.625rem }
+
+  .gauge { margin: 0.35rem 0 }
+}
+
+/* Tall, with no height to spare. The word on food goes beside the ring's verdict. */
+@container (orientation: portrait) and (24.5rem <= width < 31rem) and (max-height: 40rem) {
+  aside { grid-template-columns: clamp(4rem, 100vw - 20.75rem, 13vh) 1fr }
+
+  #nerves > div {
+    display: flex;
+    flex-wrap: wrap;
+    justify-content: space-between;
+    align-items: center;
+  }
+
+  #appetite {
+    align-content: center;
+    font-size: 0.8rem;
+  }
+}
+
+/* Tall and nearly square. The instruments stand three abreast. */
+@container (orientation: portrait) and (min-width: 31rem) and (min-aspect-ratio: 4/5) {
+  aside {
+    grid-template-columns: clamp(4rem, 11vh, 5.75rem) auto 1fr;
+    width: min(36rem, 100vw - 0.75rem);
+  }
+
+  /* At its smallest it juts into the padding, since the animal has no height to spare. */
+  #dial {
+    grid-row: auto;
+    margin-block: min(0px, (11vh - 4rem) / 2);
+  }
+
+  #nerves > div { min-width: 10.5rem }
+
+  #reaction {
+    align-content: center;
+    padding: 0 0 0 0.5rem;
+    border-top: none;
+    border-left: 1px solid #9be3ee24;
+  }
+}
+
+/* ===== The controls ===== */
 
 main > footer {
   grid-area: dock;
@@ -224,7 +426,69 @@ footer .glass {
 
 .twirl { min-width: 7.25rem }
 
-/* The field notes */
+/* They close up. */
+@container (max-width: 49rem) or (max-height: 36rem) {
+  main > footer {
+    gap: 0.25rem 0.5rem;
+    margin: 0 0.25rem 0.3rem;
+  }
+
+  footer .glass { padding: 2px }
+
+  .glass > button { padding: 0 0.6rem }
+
+  .twirl { min-width: 6.5rem }
+}
+
+/* Short. The buttons are lower. */
+@container (max-height: 36rem) {
+  .glass > button { height: 2.25rem }
+
+  .glass > .toggle { width: 2.25rem }
+}
+
+/* A control that has a word can do without its icon. */
+@container (max-width: 22.4rem)
+  or ((max-width: 44rem) and (max-height: 44rem))
+  or ((35rem < width <= 44rem) and (max-height: 52rem)) {
+  footer .glass { gap: 0 }
+
+  .glass > button:not(.toggle) svg { display: none }
+
+  .twirl { min-width: 5.25rem }
+}
+
+/* Here the controls have to keep to one row, so only a screen reader gets the tools' words. */
+@container (26rem <= width <= 35rem) and (max-height: 44rem) {
+  .glass.tools > button, .glass > .toggle {
+    width: min(2.5rem, (100vw - 12.25rem) / 7);
+    padding: 0;
+  }
+
+  .glass.tools > button svg { display: block }
+
+  .tools span {
+    position: absolute;
+    width: 1px;
+    overflow: hidden;
+    clip-path: inset(50%);
+  }
+}
+
+/* A touch screen has larger controls, except in these windows, which have no room for them. */
+@container ((22.4rem < width <= 23.25rem) and (height > 44rem))
+  or ((23.5rem < width <= 35rem) and (max-height: 37rem))
+  or ((35rem < width <= 37rem) and (max-height: 42rem))
+  or ((44rem < width <= 45.5rem) and (max-height: 36rem))
+  or ((44rem < width <= 46.5rem) and (44rem < height <= 50rem))
+  or ((49rem < width <= 51.25rem) and (36rem < height <= 56rem)) {
+  .glass > button {
+    min-height: 0;
+    font-size: var(--font-size);
+  }
+}
+
+/* ===== The announcements ===== */
 
 /* Beside the animal there's room for the two newest announcements. The rest are in the notes. */
 .toasts {
@@ -239,10 +503,49 @@ footer .glass {
 
 .toast button { pointer-events: auto }
 
+/* The notes have these colors too. */
 dialog, .toast {
   border-color: #9be3ee33;
   background: #06212f;
 }
+
+/* Narrow, squarish or not very high. There's room for just the newest. */
+@container (width < 80rem) or (max-height: 48rem) or (max-aspect-ratio: 3/2) {
+  .toast {
+    gap: 0.25rem;
+    margin: 0;
+    padding: 0.35rem 0.25rem 0.35rem 0.6rem;
+    font-size: 0.78rem;
+    line-height: 1.3;
+  }
+
+  .toast ~ .toast { display: none }
+}
+
+/* With no room under the instruments, it takes the place of the title and the hint. */
+@container (width < 80rem) or (max-height: 40rem) or (max-aspect-ratio: 3/2) {
+  .toasts {
+    --toasts-inset: 0.3rem auto auto 0.3rem;
+    width: calc(var(--title-width) - 0.3rem);
+  }
+
+  main:has(.toast) > header { visibility: hidden }
+
+  /* It would cover the open notes, which have the same words. */
+  main:has(dialog) .toast { visibility: hidden }
+}
+
+/* Squarish */
+@container (max-aspect-ratio: 3/2) {
+  .toasts { width: min(30rem, 100vw - 14rem) }
+}
+
+/* Tall */
+@container (orientation: portrait) {
+  .toasts { width: calc(100vw - 0.6rem) }
+}
+
+/* ===== The notes ===== */
 
 /* The notes can scroll, so they follow the browser's font size in full. */
 dialog {
@@ -260,6 +563,8 @@ dialog {
 dialog h2 { font: italic calc(1.6 * var(--full-rem)) var(--font-heading) }
 
 dialog header button { font-size: inherit }
+
+#tally { color: var(--food) }
 
 .notes {
   display: grid;
@@ -286,264 +591,3 @@ dialog header button { font-size: inherit }
 }
 
 .notes .found :is(span, h3) { color: var(--trust) }
-
-@container (width < 80rem) {
-  main { --title-width: min(23vw, 19rem) }
-
-  main > header { width: auto }
-
-  aside {
-    /* The animal needs a clearing this wide to measure half of the window's height. */
-    width: min(12.5rem, 100vw - var(--title-width) - 74vh - 0.75rem);
-    margin-right: 0.75rem;
-    padding: 0.75rem;
-  }
-
-  .verdict { font-size: 0.95rem }
-}
-
-/* A smaller window has room for just the newest announcement. */
-
-@container (width < 80rem) or (max-height: 48rem) or (max-aspect-ratio: 3/2) {
-  .toast {
-    gap: 0.25rem;
-    margin: 0;
-    padding: 0.35rem 0.25rem 0.35rem 0.6rem;
-    font-size: 0.78rem;
-    line-height: 1.3;
-  }
-
-  .toast ~ .toast { display: none }
-}
-
-/* With no room under the instruments, it takes the place of the title and the hint. */
-
-@container (width < 80rem) or (max-height: 40rem) or (max-aspect-ratio: 3/2) {
-  .toasts {
-    --toasts-inset: 0.3rem auto auto 0.3rem;
-    width: calc(var(--title-width) - 0.3rem);
-  }
-
-  main:has(.toast) > header { visibility: hidden }
-
-  /* It would cover the open notes, which have the same words. */
-  main:has(dialog) .toast { visibility: hidden }
-}
-
-@container (max-width: 46rem) or (max-height: 36rem) {
-  main > header { margin: 0.6rem 0 0 0.75rem }
-
-  h1 { font-size: 1.25rem }
-
-  #hint {
-    font-size: 0.85rem;
-    line-height: 1.3;
-  }
-
-  aside { margin: 0.4rem 0.4rem 0 0 }
-}
-
-@container (max-width: 49rem) or (max-height: 36rem) {
-  main > footer {
-    gap: 0.25rem 0.5rem;
-    margin: 0 0.25rem 0.3rem;
-  }
-
-  footer .glass { padding: 2px }
-
-  .glass > button { padding: 0 0.6rem }
-
-  .twirl { min-width: 6.5rem }
-}
-
-@container (max-height: 36rem) {
-  .glass > button { height: 2.25rem }
-
-  .glass > .toggle { width: 2.25rem }
-}
-
-/* A control that has a word can do without its icon. */
-
-@container (max-width: 22.4rem)
-  or ((max-width: 44rem) and (max-height: 44rem))
-  or ((35rem < width <= 44rem) and (max-height: 52rem)) {
-  footer .glass { gap: 0 }
-
-  .glass > button:not(.toggle) svg { display: none }
-
-  .twirl { min-width: 5.25rem }
-}
-
-/* A touch screen has larger controls, except in these windows, which have no room for them. */
-
-@container ((22.4rem < width <= 23.25rem) and (height > 44rem))
-  or ((23.5rem < width <= 35rem) and (max-height: 37rem))
-  or ((35rem < width <= 37rem) and (max-height: 42rem))
-  or ((44rem < width <= 45.5rem) and (max-height: 36rem))
-  or ((44rem < width <= 46.5rem) and (44rem < height <= 50rem))
-  or ((49rem < width <= 51.25rem) and (36rem < height <= 56rem)) {
-  .glass > button {
-    min-height: 0;
-    font-size: var(--font-size);
-  }
-}
-
-@container (orientation: portrait) or (max-height: 36rem) {
-  aside h2, #nerves .detail { display: none }
-
-  #reaction {
-    min-height: 4.4rem;
-    padding-top: 0.2rem;
-  }
-
-  .verdict { font-size: 0.95rem }
-}
-
-@container (max-height: 36rem) and (orientation: landscape) {
-  aside {
-    gap: 0.3rem;
-    padding: 0.4rem 0.6rem;
-  }
-
-  #dial {
-    width: min(7.5rem, 28vh);
-    margin: auto;
-  }
-}
-
-/* With no room beside the animal, the title and the hint lie in a strip above it. */
-
-@container (max-aspect-ratio: 3/2) {
-  main {
-    --title-width: 0px;
-    grid-template:
-      "title panel" minmax(3.1rem, auto)
-      "clearing panel" minmax(0, 1fr)
-      "dock dock" auto
-      / minmax(0, 1fr) auto;
-  }
-
-  main > header {
-    display: flex;
-    flex-wrap: wrap;
-    gap: 0 1rem;
-    width: auto;
-    margin-right: 0.75rem;
-  }
-
-  h1 { margin: 0 }
-
-  /* It keeps its height from one hint to the next, so that the animal holds still. */
-  #hint {
-    flex: 15rem;
-    align-content: center;
-    max-width: none;
-    min-height: 2lh;
-    margin: 0;
-  }
-
-  .toasts { width: min(30rem, 100vw - 14rem) }
-}
-
-/* In a tall window, the instruments lie in a strip above the controls. */
-
-@container (orientation: portrait) {
-  main {
-    grid-template:
-      "title" minmax(3.1rem, auto)
-      "clearing" minmax(0, 1fr)
-      "panel" auto
-      "dock" auto
-      / minmax(0, 1fr);
-  }
-
-  aside {
-    grid-template-columns: min(5.75rem, 13vh, 100vw - 15.5rem) 1fr;
-    gap: 0.15rem 0.5rem;
-    align-items: center;
-    width: min(26rem, 100vw - 0.75rem);
-    margin: 0 auto 0.25rem;
-    padding: 0.25rem 0.6rem 0.25rem 0.25rem;
-  }
-
-  aside p {
-    margin: 0;
-    line-height: 1.25;
-  }
-
-  #nerves { display: contents }
-
-  #dial {
-    grid-row: span 2;
-    margin: 0;
-  }
-
-  /* It keeps its line when there's no food, so that dropping some doesn't shift the sea. */
-  #appetite { min-height: 1.2rem }
-
-  #reaction { min-height: 3.625rem }
-
-  .gauge { margin: 0.35rem 0 }
-
-  .toasts { width: calc(100vw - 0.6rem) }
-}
-
-/* With no height to spare, the word on food goes beside the ring's verdict. */
-
-@container (orientation: portrait) and (24.5rem <= width < 31rem) and (max-height: 40rem) {
-  aside { grid-template-columns: clamp(4rem, 100vw - 20.75rem, 13vh) 1fr }
-
-  #nerves > div {
-    display: flex;
-    flex-wrap: wrap;
-    justify-content: space-between;
-    align-items: center;
-  }
-
-  #appetite {
-    align-content: center;
-    font-size: 0.8rem;
-  }
-}
-
-/* In a window that's nearly square, the instruments stand three abreast. */
-
-@container (orientation: portrait) and (min-width: 31rem) and (min-aspect-ratio: 4/5) {
-  aside {
-    grid-template-columns: clamp(4rem, 11vh, 5.75rem) auto 1fr;
-    width: min(36rem, 100vw - 0.75rem);
-  }
-
-  /* At its smallest it juts into the padding, since the animal has no height to spare. */
-  #dial {
-    grid-row: auto;
-    margin-block: min(0px, (11vh - 4rem) / 2);
-  }
-
-  #nerves > div { min-width: 10.5rem }
-
-  #reaction {
-    align-content: center;
-    padding: 0 0 0 0.5rem;
-    border-top: none;
-    border-left: 1px solid #9be3ee24;
-  }
-}
-
-/* Here the controls have to keep to one row, so only a screen reader gets the tools' words. */
-
-@container (26rem <= width <= 35rem) and (max-height: 44rem) {
-  .glass.tools > button, .glass > .toggle {
-    width: min(2.5rem, (100vw - 12.25rem) / 7);
-    padding: 0;
-  }
-
-  .glass.tools > button svg { display: block }
-
-  .tools span {
-    position: absolute;
-    width: 1px;
-    overflow: hidden;
-    clip-path: inset(50%);
-  }
-}
