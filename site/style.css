@@ -426,7 +426,7 @@ footer .glass {
 
 .twirl { min-width: 7.25rem }
 
-/* They close up. */
+/* With less room, they close up. */
 @container (max-width: 49rem) or (max-height: 36rem) {
   main > footer {
     gap: 0.25rem 0.5rem;
@@ -475,7 +475,13 @@ footer .glass {
   }
 }
 
-/* A touch screen has larger controls, except in these windows, which have no room for them. */
+/* On a touch screen, Stet's look makes a button at least 2.75rem high, with 1rem words. In six
+   bands of windows those would stick out, wrap or crowd the animal, so they get a mouse's sizes.
+
+   The limits are measured, and depend on the fonts. Each band is a box with some margin round
+   windows that failed, and most begin where a block above stops making the buttons smaller.
+   slow/tight_touch_windows.mjs lists those windows again, and test/large_text.mjs tries each side
+   of these limits. */
 @container ((22.4rem < width <= 23.25rem) and (height > 44rem))
   or ((23.5rem < width <= 35rem) and (max-height: 37rem))
   or ((35rem < width <= 37rem) and (max-height: 42rem))

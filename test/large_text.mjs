@@ -1,73 +1,10 @@
 #!/usr/bin/env node
-// The page fits its window when the browser's font size is larger than usual.
+// The page fits its window when the browser's font size is larger than usual, and with a touch
+// screen's larger controls.
 import assert from "node:assert/strict";
 import { test } from "node:test";
-import { becomesTrue, openPage } from "./chromium.mjs";
-
-// The instruments are full, and there's an announcement. The page's scripts are then stopped, so
-// that it stays that way.
-async function openBusyPage(t, options) {
-  const page = await openPage(t, { width: 390, height: 800, ...options });
-  await page.press("4", "t", "2", "t");
-  assert.ok(await becomesTrue(() => page.text(".toast")));
-  assert.equal(await page.text("#appetite"), "Too startled to eat.");
-  await page.send("Emulation.setScriptExecutionDisabled", { value: true });
-  await page.run(() => document.getAnimations().forEach((animation) => animation.finish()));
-  return page;
-}
-
-const setFontSize = (page, standard) => page.send("Page.setFontSizes", { fontSizes: { standard } });
-
-// This runs in the page, and says all that's wrong with its layout.
-function findFaults(width, height) {
-  const found = [];
-  const shown = (selector) =>
-    [...document.querySelectorAll(selector)].filter((part) =>
-      part.checkVisibility({ visibilityProperty: true }),
-    );
-
-  const overlap = (a, b) =>
-    a.left < b.right && b.left < a.right && a.top < b.bottom && b.top < a.bottom;
-
-  const isInside = (a, b) =>
-    b.left <= a.left && a.right <= b.right && b.top <= a.top && a.bottom <= b.bottom;
-
-  // Each part has to be whole, inside the outer box and clear of the others.
-  function check(selector, outer) {
-    const parts = shown(selector);
-    const boxes = parts.map((part) => part.getBoundingClientRect());
-    for (const [index, box] of boxes.entries()) {
-      const name = parts[index].id || parts[index].textContent;
-      if (!isInside(box, outer)) found.push(`"${name}" sticks out`);
-      if (boxes.slice(0, index).some((it) => overlap(it, box))) found.push(`"${name}" overlaps`);
-      if (parts[index].scrollWidth > parts[index].clientWidth) found.push(`"${name}" is cut off`);
-    }
-  }
-
-  const boxOf = (selector) => document.querySelector(selector).getBoundingClientRect();
-  const whole = new DOMRect(0, 0, width, height);
-  check(".glass, h1, #hint, .toast", whole);
-  check("footer button", whole);
-  check("#dial, .verdict, #appetite, #reaction .detail", boxOf("aside"));
-  if (shown("footer button").length !== 9) found.push("a control is missing");
-  if (boxOf("#dial").width < 64) found.push(`the diagram is ${boxOf("#dial").width} pixels across`);
-
-  // At its shortest, the animal measures these shares of the clearing.
-  const length = Math.min(0.677 * boxOf("#clearing").width, 0.728 * boxOf("#clearing").height);
-  if (length < Math.min(width, height) / 2) found.push("the animal is too small");
-  return found;
-}
-
-async function faultsAt(page, windows) {
-  const found = [];
-  for (const [width, height] of windows) {
-    await page.resize(width, height);
-    const faults = await page.run(findFaults, width, height);
-    found.push(...faults.map((fault) => `At ${width} by ${height}, ${fault}.`));
-  }
-
-  return found;
-}
+import { openPage } from "./chromium.mjs";
+import { faultsAt, isPromised, openBusyPage, setFontSize } from "./layout_faults.mjs";
 
 const phones = [[320, 550], [360, 640], [390, 800], [568, 300]];
 
@@ -130,8 +67,7 @@ function drawWindow() {
   };
 
   const [width, height] = [draw(320), draw(300)];
-  const isPromised = width > height ? width >= 568 : height >= 550;
-  return isPromised ? [width, height] : drawWindow();
+  return isPromised(width, height) ? [width, height] : drawWindow();
 }
 
 // These leave the least room for the diagram.
@@ -153,3 +89,17 @@ for (const hasTouch of [true, false]) {
     assert.deepEqual(found, []);
   });
 }
+
+// The limits, in rems, of the style sheet's six bands of windows that get smaller touch controls.
+const bandWidths = [22.4, 23.25, 23.5, 35, 37, 44, 45.5, 46.5, 49, 51.25];
+const bandHeights = [36, 37, 42, 44, 50, 56];
+
+test("with a finger, the windows on each side of the tight bands' limits fit", async (t) => {
+  const page = await openBusyPage(t, {});
+  const sides = (limits) =>
+    limits.flatMap((rems) => [0, 1].map((it) => Math.floor(rems * 16) + it));
+
+  const heights = [300, 550, ...sides(bandHeights)];
+  const windows = sides(bandWidths).flatMap((width) => heights.map((height) => [width, height]));
+  assert.deepEqual(await faultsAt(page, windows.filter((size) => isPromised(...size))), []);
+});

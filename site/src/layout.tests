@@ -59,6 +59,7 @@ fn room_to_swim() -> Room {
   expect farthest.all(((length, _)) => length > 1.6)
 
   // In about one hunt in a thousand, its head and its tail curl at once, and it looks this short.
+  // test/layout_faults.mjs goes by that too.
   Room { outline: farthest.map(((_, point)) => point), shortest: min(shortest, 2.6) }
 }
 
@@ -157,10 +158,12 @@ test "in a small window, the four tools and the word on food can be read along w
   }
 }
 
-// These are the smallest sizes, and those on each side of the style sheet's limits.
+// These are the smallest and largest sizes, and those on each side of the style sheet's limits.
+// They leave out its six bands of tight windows, which only change a touch screen's controls.
+// test/large_text.mjs tries each side of those.
 const widths = [
-  320, 359, 391, 392, 415, 416, 495, 496, 560, 561, 568, 704, 705, 736, 737, 784, 785, 1279, 1280,
-  2560,
+  320, 358, 359, 391, 392, 415, 416, 495, 496, 560, 561, 568, 704, 705, 736, 737, 784, 785, 1279,
+  1280, 2560,
 ]
 
 const heights = [300, 550, 576, 577, 640, 641, 704, 705, 768, 769, 832, 833, 1440]
@@ -322,11 +325,12 @@ test "a tap lands where the animal is drawn, on any screen" {
   expect tab.is_visible("Last touch: head")
 }
 
-// These sizes fall on each side of the style sheet's limits.
 test "a square window of any size is laid out as a tall one" {
   set_time_limit(2m)
   tab = open_page()
   parts = css("aside, #dial, #reaction, #hint, footer .glass")
+
+  // These sizes lie between the style sheet's limits on width, so that a pixel less crosses none.
   for side in [400, 500, 576, 600, 750, 800, 1250] {
     tab.resize(side, side)
     square = tab.bounding_boxes(parts)

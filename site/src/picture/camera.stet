@@ -10,6 +10,7 @@ pub const eye_height = 10.0
 const lean: Point = vec2(0.42.cos(), 0.42.sin())
 
 // How far from the focus a level animal's hem is seen to reach, whichever way it swims.
+// test/layout_faults.mjs has two numbers that are worked out from these.
 const reach_aside = 1.92
 const reach_up = 1.7
 const reach_down = 1.87
