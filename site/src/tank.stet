@@ -205,6 +205,7 @@ fn Tank.tick(edit self) {
     by_hand = @touches_of_hands()
   }
 
+  // The prover can find these by itself, but only by a long search.
   prove @calmings() == (old self).calmings()
   prove if (old self).is_at_peace() { @is_at_peace() and (@wants_calm or by_hand.is_empty()) }
   touches = by_hand + @twirling_touches()
