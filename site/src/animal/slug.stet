@@ -77,8 +77,7 @@ pub fn Slug.is_dizzy(self) -> Bool {
 pub fn Slug.has_appetite(self) -> Bool { not @is_startled() and not @is_dizzy() }
 
 // Lives through one tick, in which it's given these touches. `smell` is the cell that a smell
-// reaches, if there is one. Its claims go by README.md's rules, and slug_rules.stet spells them
-// out.
+// reaches, if there is one. slug_rules.stet spells out its claims, rule by rule.
 pub fn Slug.tick(edit self, touches: [Touch], smell: Spot? = none) -> List<Reaction> {
   // A cell rests for 9 ticks after it fires.
   claim keeps_every_rest(old self, self)
@@ -100,6 +99,7 @@ pub fn Slug.tick(edit self, touches: [Touch], smell: Spot? = none) -> List<React
   claim stays_ticklish_elsewhere(old self, touches, result)
   claim remembers_each_touch(old self, self, touches)
   claim only_forgets_where_untouched(old self, self, touches)
+  claim is_startled_just_by_flinches(old self, self, result)
   claim Skirt.flinch.calls.size == result.count(reaction => reaction.flinched)
   claim before Skirt.flinch(_, center) {
     last Skin.feel(_, touch) returned true and center == touch.spot
@@ -111,9 +111,8 @@ pub fn Slug.tick(edit self, touches: [Touch], smell: Spot? = none) -> List<React
   claim if @skirt.is_still() and (old @body).is_at_rest() { identical(@body, old @body) }
   claim if @skirt.curls == (old @skirt).curls { identical(@body, (old @body).after([])) }
 
-  // It finds food by its own nerves, unless it's startled or dizzy.
+  // It finds food by its own nerves.
   claim smell_fires_only_its_cell(old self, self, smell)
-  claim is_startled_just_by_flinches(old self, self, result)
 
   if @calming_ticks == calm_ticks {
     @nerves.hush()

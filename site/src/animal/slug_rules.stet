@@ -99,7 +99,7 @@ pub spec fn Slug.is_at_peace(self) -> Bool {
   }
 }
 
-// Rule: Whether a touch causes a flinch depends on its strength and that spot's recent history.
+// Rule: A flinch depends on the touch's strength and that spot's recent history.
 
 // Every touch is felt, and leaves its cell firing unless that was resting.
 spec fn feels_every_touch(now: Slug, touches: [Touch], reactions: [Reaction]) -> Bool {
@@ -151,6 +151,13 @@ spec fn only_forgets_where_untouched(was: Slug, now: Slug, touches: [Touch]) -> 
   }
 }
 
+// Any flinch startles it for five seconds, and nothing else does.
+spec fn is_startled_just_by_flinches(was: Slug, now: Slug, reactions: [Reaction]) -> Bool {
+  has_flinched = reactions.any(reaction => reaction.flinched)
+  now.startled_ticks
+    == if has_flinched { promised_startle_ticks } else { max(was.startled_ticks - 1, 0) }
+}
+
 // A spot's trust partway through a tick, once it has felt these touches.
 spec fn trust_partway(before: Skin, spot: Spot, touches: [Touch]) -> Int {
   skin.remembering_all(max(before.trust[spot] - 1, 0), spot, touches)
@@ -174,7 +181,7 @@ spec fn is_moved_only_by_its_skirt(was: Slug, now: Slug) -> Bool {
   identical(now.body, was.body.after(now.skirt.pushes(was.body.pose.skyward())))
 }
 
-// Rule: It finds food by its own nerves, unless it's startled or dizzy.
+// Rule: It finds food by its own nerves.
 
 // A smell fires only the cell that it reaches, and only if that has rested and it has an appetite.
 spec fn smell_fires_only_its_cell(was: Slug, now: Slug, smell: Spot?) -> Bool {
@@ -184,11 +191,4 @@ spec fn smell_fires_only_its_cell(was: Slug, now: Slug, smell: Spot?) -> Bool {
       and now.has_appetite()
       and was.nerves.cells[spot] is (:ready | :resting(1))
   }
-}
-
-// Any flinch startles it for five seconds, and nothing else does.
-spec fn is_startled_just_by_flinches(was: Slug, now: Slug, reactions: [Reaction]) -> Bool {
-  has_flinched = reactions.any(reaction => reaction.flinched)
-  now.startled_ticks
-    == if has_flinched { promised_startle_ticks } else { max(was.startled_ticks - 1, 0) }
 }
